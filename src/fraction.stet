@@ -1,0 +1,150 @@
+// The continued fraction of a gear ratio. Its convergents are the sweeps at which the line comes
+// back closer to its start than ever before, and the last of them is the exact repeat.
+import ./gears { Gears, Sweeps, distance, max_count, position }
+
+pub type Count = Int where 0 <= it <= max_count
+
+// After `sweeps` sweeps, the spool is `miss` teeth away from having made `turns` whole turns.
+pub data Approach { sweeps: Count, turns: Count, miss: Count }
+
+// The continued fraction as far as one of its terms.
+pub type Convergent {
+  pub readonly gears: Gears,
+  pub readonly term: Count,
+  pub readonly now: Approach,
+  pub readonly prior: Approach,
+  side: Int,  // 1 if `now` is past the whole turn, and -1 if it falls short. `prior` is opposite.
+}
+  claim @side == 1 or @side == -1
+  claim @now.sweeps >= 1 and @prior.sweeps <= @now.sweeps and @now.miss < @prior.miss
+  claim @now.sweeps * @gears.guide - @now.turns * @gears.spool == @side * @now.miss
+  claim @prior.turns * @gears.spool - @prior.sweeps * @gears.guide == @side * @prior.miss
+  claim @now.sweeps * @prior.turns - @prior.sweeps * @now.turns == @side
+  claim @now.sweeps * @prior.miss + @prior.sweeps * @now.miss == @gears.spool
+  claim @now.turns * @prior.miss + @prior.turns * @now.miss == @gears.guide
+
+pub fn first(gears: Gears) -> Convergent {
+  claim result.gears == gears and result.now.sweeps == 1
+
+  term = gears.guide / gears.spool
+  Convergent {
+    gears,
+    term,
+    now: Approach { sweeps: 1, turns: term, miss: gears.guide % gears.spool },
+    prior: Approach { sweeps: 0, turns: 1, miss: gears.spool },
+    side: 1,
+  }
+}
+
+// One step of Euclid's algorithm. Returns none after the exact repeat.
+pub fn Convergent.next(self) -> Convergent? {
+  claim (result is none) == (@now.miss == 0)
+  claim if result is some(next) { next.gears == @gears and next.prior == @now }
+
+  if @now.miss == 0 { return none }
+  term = @prior.miss / @now.miss
+  now = Approach {
+    sweeps: @prior.sweeps + term * @now.sweeps,
+    turns: @prior.turns + term * @now.turns,
+    miss: @prior.miss % @now.miss,
+  }
+
+  Convergent { gears: @gears, term, now, prior: @now, side: -@side }
+}
+
+pub fn terms(gears: Gears) -> List<Count> {
+  var convergent = first(gears), found: List<Count> = [convergent.term]
+  while convergent.next() is some(next) {
+    convergent = next
+    found.push(next.term)
+  }
+
+  found
+}
+
+// The convergent that holds the closest approach within this many sweeps.
+pub fn closest_within(gears: Gears, sweeps: Sweeps) -> Convergent {
+  claim result.gears == gears and result.now.sweeps <= sweeps
+  claim distance(gears, 0, result.now.sweeps) == result.now.miss
+  claim every later in 1..=sweeps {
+    every earlier in 0..later { distance(gears, earlier, later) >= result.now.miss }
+  }
+
+  var convergent = first(gears)
+  while convergent.next() is some(next) and next.now.sweeps <= sweeps {
+    invariant convergent.gears == gears and convergent.now.sweeps <= sweeps
+
+    convergent = next
+  }
+
+  proof reaches_its_miss(convergent)
+  if convergent.next() is some(next) {
+    proof none_closer_before(next)
+  }
+
+  convergent
+}
+
+// The exact repeat. Its turns and sweeps are the ratio in lowest terms.
+pub fn repeat(gears: Gears) -> Approach {
+  claim result.sweeps >= 1 and position(gears, result.sweeps) == position(gears, 0)
+  claim every sweep in 1..result.sweeps { position(gears, sweep) != position(gears, 0) }
+
+  // Nor does line land on any other pass before then.
+  claim every later in 1..result.sweeps {
+    every earlier in 0..later { distance(gears, earlier, later) > 0 }
+  }
+
+  claim result.turns * gears.spool == result.sweeps * gears.guide
+
+  var convergent = first(gears)
+  while convergent.next() is some(next) {
+    invariant convergent.gears == gears
+
+    convergent = next
+  }
+
+  proof reaches_its_miss(convergent)
+  proof none_closer_before(convergent)
+  convergent.now
+}
+
+pub proof fn reaches_its_miss(c: Convergent) {
+  claim distance(c.gears, 0, c.now.sweeps) == min(c.now.miss, c.gears.spool - c.now.miss)
+}
+
+// Until a convergent's sweep, no two passes are closer than the convergent before it came.
+pub proof fn none_closer_before(c: Convergent) {
+  claim every later in 1..c.now.sweeps {
+    every earlier in 0..later { distance(c.gears, earlier, later) >= c.prior.miss }
+  } by {
+    pair_is_no_closer(c, earlier, later)
+  }
+}
+
+proof fn pair_is_no_closer(c: Convergent, earlier: Int, later: Int) {
+  require 0 <= earlier < later < c.now.sweeps
+  claim distance(c.gears, earlier, later) >= c.prior.miss
+
+  turns = later * c.gears.guide / c.gears.spool - earlier * c.gears.guide / c.gears.spool
+  prove position(c.gears, later) - position(c.gears, earlier)
+    == (later - earlier) * c.gears.guide - turns * c.gears.spool
+  best_approximation(c, later - earlier, turns - 1)
+  best_approximation(c, later - earlier, turns)
+  best_approximation(c, later - earlier, turns + 1)
+}
+
+// Any sweeps and turns are a whole multiple of `now` plus one of `prior`. With fewer sweeps than
+// `now` has, the multiples differ in sign, so the two misses add up and can't cancel.
+proof fn best_approximation(c: Convergent, sweeps: Int, turns: Int) {
+  require 0 < sweeps < c.now.sweeps
+  claim (sweeps * c.gears.guide - turns * c.gears.spool).abs() >= c.prior.miss
+
+  of_now = c.side * (sweeps * c.prior.turns - turns * c.prior.sweeps)
+  of_prior = c.side * (turns * c.now.sweeps - sweeps * c.now.turns)
+  prove sweeps == of_now * c.now.sweeps + of_prior * c.prior.sweeps
+  prove c.side * (sweeps * c.gears.guide - turns * c.gears.spool)
+    == of_now * c.now.miss - of_prior * c.prior.miss
+  prove (of_prior >= 1 and of_now <= 0) or (of_prior <= -1 and of_now >= 1)
+  prove (of_now * c.now.miss - of_prior * c.prior.miss).abs() >= c.prior.miss
+}

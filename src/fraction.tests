@@ -1,0 +1,35 @@
+import ./gears { Teeth }
+import ./model { FewSweeps, FewTeeth, gears_of }
+
+expect terms(Gears { guide: 415, spool: 93 }) == [4, 2, 6, 7]
+expect terms(Gears { guide: 55, spool: 21 }) == [2, 1, 1, 1, 1, 1, 2]
+expect terms(Gears { guide: 60, spool: 20 }) == [3]
+
+expect repeat(Gears { guide: 50, spool: 20 }) == Approach { sweeps: 2, turns: 5, miss: 0 }
+expect repeat(Gears { guide: 17, spool: 17 }) == Approach { sweeps: 1, turns: 1, miss: 0 }
+expect repeat(Gears { guide: 1_000_000, spool: 999_999 }).sweeps == 999_999
+
+expect closest_within(Gears { guide: 355, spool: 113 }, 100).now
+  == Approach { sweeps: 7, turns: 22, miss: 1 }
+
+test "the terms fold back into the ratio" (one: Teeth, other: Teeth) {
+  gears = Gears { guide: max(one, other), spool: min(one, other) }
+  var top = 1, bottom = 0
+  for term in reverse terms(gears) { (top, bottom) = (term * top + bottom, top) }
+  expect top * gears.spool == bottom * gears.guide
+}
+
+test "the repeat is the model's first return" (one: FewTeeth, other: FewTeeth) {
+  gears = gears_of(one, other)
+  after_start = model.landings(gears, gears.spool)[1..]
+  expect after_start.find(0) == repeat(gears).sweeps - 1
+}
+
+test "the closest approach is the model's narrowest gap" (
+  one: FewTeeth,
+  other: FewTeeth,
+  sweeps: FewSweeps,
+) {
+  gears = gears_of(one, other)
+  expect closest_within(gears, sweeps).now.miss == model.gaps(gears, sweeps)[0]
+}

@@ -1,0 +1,22 @@
+// A pair of gears, and where it lays the line.
+//
+// Positions around the spool are counted in teeth of the spool's gear, so they are whole numbers,
+// and one full turn is `spool` teeth.
+
+// With this limit, a product of three counts fits in an Int.
+pub const max_count = 1_000_000
+
+pub type Teeth = Int where 1 <= it <= max_count
+pub type Sweeps = Int where 1 <= it <= max_count
+
+// The spool turns guide / spool times while the guide sweeps there and back once.
+pub data Gears { guide: Teeth, spool: Teeth } where guide >= spool
+
+// Where the line is after this many sweeps. That's where the pass with this number begins.
+pub spec fn position(gears: Gears, pass: Int) -> Int { (pass * gears.guide) % gears.spool }
+
+// How far apart two passes are, by the shorter way around the spool.
+pub spec fn distance(gears: Gears, first: Int, second: Int) -> Int {
+  apart = (position(gears, first) - position(gears, second)).abs()
+  min(apart, gears.spool - apart)
+}

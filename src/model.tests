@@ -1,0 +1,30 @@
+// A slow, plain model for the tests. It turns the gears a tooth at a time, and knows nothing of
+// continued fractions.
+import ./gears { Gears }
+
+pub type FewTeeth = Int where 1 <= it <= 120
+pub type FewSweeps = Int where 1 <= it <= 40
+
+pub fn gears_of(one: FewTeeth, other: FewTeeth) -> Gears {
+  Gears { guide: max(one, other), spool: min(one, other) }
+}
+
+// Where passes 0 to `sweeps` begin, in teeth of the spool's gear.
+pub fn landings(gears: Gears, sweeps: Int) -> List<Int> {
+  var found: List<Int> = [0], tooth = 0
+  for _ in 0..sweeps {
+    for _ in 0..gears.guide {
+      tooth = if tooth + 1 == gears.spool { 0 } else { tooth + 1 }
+    }
+
+    found.push(tooth)
+  }
+
+  found
+}
+
+// The gap from each pass to the next one around the spool, narrowest first.
+pub fn gaps(gears: Gears, sweeps: Int) -> List<Int> {
+  marks = landings(gears, sweeps).sorted() + [Int(gears.spool)]
+  List.filled_by(marks.size - 1, at => marks[at + 1] - marks[at]).sorted()
+}
