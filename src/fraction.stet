@@ -65,6 +65,7 @@ pub fn terms(gears: Gears) -> List<Count> {
 // The convergent that holds the closest approach within this many sweeps.
 pub fn closest_within(gears: Gears, sweeps: Sweeps) -> Convergent {
   claim result.gears == gears and result.now.sweeps <= sweeps
+  claim if result.next() is some(next) { sweeps < next.now.sweeps }
   claim distance(gears, 0, result.now.sweeps) == result.now.miss
   claim every later in 1..=sweeps {
     every earlier in 0..later { distance(gears, earlier, later) >= result.now.miss }

@@ -28,3 +28,14 @@ pub fn gaps(gears: Gears, sweeps: Int) -> List<Int> {
   marks = landings(gears, sweeps).sorted() + [Int(gears.spool)]
   List.filled_by(marks.size - 1, at => marks[at + 1] - marks[at]).sorted()
 }
+
+// The narrowest gap in thousandths of the widest, after the sweep where that's least.
+pub fn worst_evenness(gears: Gears, sweeps: Int) -> Int {
+  var worst = 1000
+  for sweep in 1..=sweeps {
+    sizes = gaps(gears, sweep)
+    worst = min(worst, 1000 * sizes[0] / sizes[sweep])
+  }
+
+  worst
+}

@@ -1,0 +1,95 @@
+// The gaps between neighboring passes. However many passes there are, the gaps have at most three
+// sizes (the three-distance theorem), and one convergent gives them all.
+import ./fraction { Convergent, Count }
+import ./gears { Gears, Sweeps, distance }
+
+// `count` gaps of the same size.
+pub data Gap { teeth: Count, count: Int }
+
+data Neighbor { sweeps: Count, miss: Count }
+
+// The gaps between passes 0 to `sweeps`, narrowest first. A pass that lands on another leaves a
+// gap of 0.
+pub fn after(gears: Gears, sweeps: Sweeps) -> List<Gap> {
+  claim result.sum(gap => gap.teeth * gap.count) == gears.spool
+  claim result.sum(gap => gap.count) == sweeps + 1
+  claim 1 <= result.size <= 3 and every gap in result { gap.count >= 1 }
+  claim every at in 1..result.size { result[at - 1].teeth < result[at].teeth }
+
+  // The narrowest gap is the distance between the two closest passes.
+  claim any pass in 1..=sweeps { distance(gears, 0, pass) == result[0].teeth }
+  claim every later in 1..=sweeps {
+    every earlier in 0..later { distance(gears, earlier, later) >= result[0].teeth }
+  }
+
+  closest = fraction.closest_within(gears, sweeps)
+  near = closest.now
+  far = far_neighbor(closest, sweeps)
+
+  // The gaps on either side of pass 0 recur beside later passes. The rest are as wide as both.
+  passes = sweeps + 1
+  tidied(
+    Gap { teeth: near.miss, count: passes - near.sweeps },
+    Gap { teeth: far.miss, count: passes - far.sweeps },
+    Gap { teeth: near.miss + far.miss, count: near.sweeps + far.sweeps - passes },
+  )
+}
+
+// Pass 0 has the closest pass on one side, and this is its neighbor on the other. That neighbor
+// moves in by the closest pass's miss, each time that as many sweeps go by again.
+fn far_neighbor(closest: Convergent, sweeps: Sweeps) -> Neighbor {
+  proved require closest.now.sweeps <= sweeps
+  proved require if closest.next() is some(next) { sweeps < next.now.sweeps }
+  claim result.sweeps <= sweeps < result.sweeps + closest.now.sweeps
+  claim result.miss >= closest.now.miss
+  claim closest.now.sweeps * result.miss + result.sweeps * closest.now.miss == closest.gears.spool
+
+  moves = (sweeps - closest.prior.sweeps) / closest.now.sweeps
+  Neighbor {
+    sweeps: closest.prior.sweeps + moves * closest.now.sweeps,
+    miss: closest.prior.miss - moves * closest.now.miss,
+  }
+}
+
+// Joins gaps of the same size, and leaves out the widest if there are none of it.
+fn tidied(narrow: Gap, middle: Gap, wide: Gap) -> List<Gap> {
+  proved require narrow.count >= 1 and middle.count >= 1 and wide.count >= 0
+  proved require narrow.teeth <= middle.teeth <= wide.teeth
+  claim result.sum(gap => gap.teeth * gap.count)
+    == narrow.teeth * narrow.count + middle.teeth * middle.count + wide.teeth * wide.count
+  claim result.sum(gap => gap.count) == narrow.count + middle.count + wide.count
+  claim 1 <= result.size <= 3 and result[0].teeth == narrow.teeth
+  claim every gap in result { gap.count >= 1 }
+  claim every at in 1..result.size { result[at - 1].teeth < result[at].teeth }
+
+  var gaps: List<Gap> = [narrow]
+  add(edit gaps, middle)
+  add(edit gaps, wide)
+  gaps
+}
+
+fn add(edit gaps: List<Gap>, gap: Gap) {
+  if gap.count == 0 { return }
+  edit widest = gaps[gaps.size - 1]
+  if widest.teeth == gap.teeth { widest.count += gap.count } else { gaps.push(gap) }
+}
+
+// 100 means that all the gaps are the same size.
+pub type Percent = Decimal(1)
+
+// The narrowest gap as a share of the widest, rounded down.
+pub fn evenness(gaps: [Gap]) -> Percent {
+  Percent.units(1000 * gaps[0].teeth / gaps[gaps.size - 1].teeth)
+}
+
+// The lowest evenness after any sweep up to this one. Between two convergents the narrowest gap
+// stays as it is and the widest can only shrink, so the lowest comes at a convergent.
+pub fn worst_evenness(gears: Gears, sweeps: Sweeps) -> Percent {
+  var convergent = fraction.first(gears), worst = evenness(after(gears, 1))
+  while convergent.next() is some(next) and next.now.sweeps <= sweeps {
+    convergent = next
+    worst = min(worst, evenness(after(gears, next.now.sweeps)))
+  }
+
+  worst
+}
