@@ -1,6 +1,7 @@
 // A slow, plain model for the tests. It turns the gears a tooth at a time, and knows nothing of
 // continued fractions.
 import ./gears { Gears }
+import ./lay { Design }
 
 pub type FewTeeth = Int where 1 <= it <= 120
 pub type FewSweeps = Int where 1 <= it <= 40
@@ -38,4 +39,15 @@ pub fn worst_evenness(gears: Gears, sweeps: Int) -> Int {
   }
 
   worst
+}
+
+pub fn first_clash(design: Design, gears: Gears) -> Int? {
+  there_and_back = 2 * (design.width.units - design.line.units)
+  for sweep in 1..=design.sweeps {
+    if gaps(gears, sweep)[0] * there_and_back < design.clearance.units * gears.guide {
+      return sweep
+    }
+  }
+
+  none
 }
