@@ -110,6 +110,49 @@ pub fn repeat(gears: Gears) -> Approach {
   convergent.now
 }
 
+// Whether this sweep comes closer to the start than every sweep before it, but misses it.
+spec fn is_near_repeat(gears: Gears, sweep: Int) -> Bool {
+  distance(gears, 0, sweep) > 0
+    and every earlier in 1..sweep { distance(gears, 0, earlier) > distance(gears, 0, sweep) }
+}
+
+// The near repeats, in the order that they happen.
+pub fn near_repeats(gears: Gears) -> List<Approach> {
+  claim every near in result {
+    is_near_repeat(gears, near.sweeps) and near.miss == distance(gears, 0, near.sweeps)
+  }
+
+  claim every sweep: Int {
+    if sweep >= 1 and is_near_repeat(gears, sweep) {
+      any near in result { near.sweeps == sweep }
+    }
+  }
+
+  // If the second term is 1, the first two convergents are both at sweep 1. This takes the closer.
+  var convergent = closest_within(gears, 1), found = List<Approach>()
+  while convergent.next() is some(next) {
+    invariant convergent.gears == gears
+    invariant distance(gears, 0, convergent.now.sweeps) == convergent.now.miss
+    invariant every near in found {
+      is_near_repeat(gears, near.sweeps) and near.miss == distance(gears, 0, near.sweeps)
+    }
+
+    invariant every sweep in 1..convergent.now.sweeps {
+      if is_near_repeat(gears, sweep) {
+        any near in found { near.sweeps == sweep }
+      }
+    }
+
+    proof none_closer_before(convergent)
+    proof none_closer_before(next)
+    proof reaches_its_miss(next)
+    found.push(convergent.now)
+    convergent = next
+  }
+
+  found
+}
+
 pub proof fn reaches_its_miss(c: Convergent) {
   claim distance(c.gears, 0, c.now.sweeps) == min(c.now.miss, c.gears.spool - c.now.miss)
 }

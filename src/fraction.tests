@@ -33,3 +33,21 @@ test "the closest approach is the model's narrowest gap" (
   gears = gears_of(one, other)
   expect closest_within(gears, sweeps).now.miss == model.gaps(gears, sweeps)[0]
 }
+
+expect near_repeats(Gears { guide: 55, spool: 21 }).map(near => near.sweeps) == [1, 2, 3, 5, 8]
+expect near_repeats(Gears { guide: 60, spool: 20 }).is_empty()
+
+test "the near repeats are the sweeps that narrow the model's narrowest gap" (
+  one: FewTeeth,
+  other: FewTeeth,
+) {
+  gears = gears_of(one, other)
+  var expected = List<(Int, Int)>(), closest = Int(gears.spool)
+  for sweep in 1..=gears.spool {
+    narrowest = model.gaps(gears, sweep)[0]
+    if 0 < narrowest < closest { expected.push((sweep, narrowest)) }
+    closest = narrowest
+  }
+
+  expect near_repeats(gears).map(near => (Int(near.sweeps), Int(near.miss))) == expected
+}
