@@ -7,7 +7,7 @@
 pub const max_count = 1_000_000
 
 pub type Teeth = Int where 1 <= it <= max_count
-pub type Sweeps = Int where 1 <= it <= max_count
+pub type Sweeps = Int where 1 <= it <= max_count, "has to be from 1 to 1000000"
 
 // The spool turns guide / spool times while the guide sweeps there and back once.
 pub data Gears { guide: Teeth, spool: Teeth } where guide >= spool
@@ -20,3 +20,21 @@ pub spec fn distance(gears: Gears, first: Int, second: Int) -> Int {
   apart = (position(gears, first) - position(gears, second)).abs()
   min(apart, gears.spool - apart)
 }
+
+pub Gears is Shown {
+  fn text(self) -> Text { "{@guide}:{@spool}" }
+}
+
+pub Gears is FromText {
+  misfit = "has to be two tooth counts from 1 to 1000000, the larger first, as in 55:21"
+
+  fn read(text: Str) -> Gears? {
+    (before, after) = text.cut(':')
+    guide = try read_teeth(before)
+    spool = try read_teeth(try after)
+    if guide < spool { return none }
+    Gears { guide, spool }
+  }
+}
+
+pub fn read_teeth(text: Str) -> Teeth? { Teeth.of(try text.trim().parse_digits(10)) }

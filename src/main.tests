@@ -1,0 +1,88 @@
+// These tests run the real main on a simulated machine.
+import server/scenarios { CommandResult, run_command }
+
+fn with_tool(scene: fn()) { scenarios.run(main, autostart: false, scene) }
+
+// Runs the command for a spool on which the guide travels 22 mm.
+fn run(arguments: Str) -> CommandResult { run_command("--width 22.25 --line 0.25 {arguments}") }
+
+fn refusal(message: Str) -> CommandResult {
+  CommandResult { exit_code: 2, stderr: "linelay: {message} (see --help)\n" }
+}
+
+test "an accepted pair" with scenarios {
+  stdout = """
+    Spool 22.25 mm wide, line 0.25 mm thick, clearance 0.25 mm, 3 sweeps
+
+    Gears 55:21 make 2.619 turns a sweep, or [2; 1, 1, 1, 1, 1, 2].
+    Accepted: the closest passes are 2.400 mm apart.
+
+    Repeats, in fractions of a turn (and along the spool):
+    sweep  turns  misses the start by
+        1      3  8/21 (6.400 mm)
+        2      5  5/21 (4.000 mm)
+        3      8  3/21 (2.400 mm)
+        5     13  2/21 (1.600 mm)
+        8     21  1/21 (0.800 mm)
+       21     55  nothing: the pattern repeats exactly
+
+    Gaps between passes as the layers build up:
+    sweep  lands at  evenness  gaps
+        1     13/21     61.5%  1 x 8/21 (6.400 mm) + 1 x 13/21 (10.400 mm)
+        2      5/21     62.5%  1 x 5/21 (4.000 mm) + 2 x 8/21 (6.400 mm)
+        3     18/21     37.5%  1 x 3/21 (2.400 mm) + 2 x 5/21 (4.000 mm) + 1 x 8/21 (6.400 mm)
+
+    """
+
+  with_tool(() => {
+    expect run("--gears 55:21 --sweeps 3") == CommandResult { stdout }
+  })
+}
+
+test "a simple ratio is rejected" with scenarios {
+  stdout = """
+    Spool 22.25 mm wide, line 0.25 mm thick, clearance 0.25 mm, 10 sweeps
+
+    Gears 50:20 make 2.500 turns a sweep, or [2; 2].
+    Rejected: sweep 2 lands exactly on the first pass.
+
+    Repeats, in fractions of a turn (and along the spool):
+    sweep  turns  misses the start by
+        1      2  10/20 (8.800 mm)
+        2      5  nothing: the pattern repeats exactly
+
+    Gaps between passes as the layers build up:
+    sweep  lands at  evenness  gaps
+        1     10/20    100.0%  2 x 10/20 (8.800 mm)
+        2      0/20      0.0%  1 x 0/20 (0.000 mm) + 2 x 10/20 (8.800 mm)
+    Every later sweep lands on an earlier pass too.
+
+    """
+
+  with_tool(() => {
+    expect run("--gears 50:20") == CommandResult { exit_code: 1, stdout }
+  })
+}
+
+test "a near repeat is rejected only if it's inside the clearance" with scenarios {
+  with_tool(() => {
+    expect run("--gears 55:21 --clearance 0.8").exit_code == 0
+    tighter = run("--gears 55:21 --clearance 0.801")
+    expect tighter.exit_code == 1
+    expect tighter.stdout.contains("Rejected: sweep 8 lands 0.800 mm from the first pass.\n")
+  })
+}
+
+test "a number that's out of range is refused" with scenarios {
+  with_tool(() => {
+    expect run_command("--width 2 --line {each(0, 2, 3)} --gears 55:21")
+      == refusal("--line has to be more than 0, and less than --width")
+    expect run("--gears 55:21 --clearance {each("-1", "1000000.001")}")
+      == refusal("--clearance: has to be from 0 to 1000000 mm")
+    expect run("--gears 55:21 --sweeps {each(0, 1_000_001)}")
+      == refusal("--sweeps: has to be from 1 to 1000000")
+    expect run("--gears 21:55") == refusal(
+      "--gears has to be two tooth counts from 1 to 1000000, the larger first, as in 55:21"
+    )
+  })
+}

@@ -1,0 +1,83 @@
+// The text that the command prints. Distances around the spool are exact fractions of a turn, so
+// that a reader can add them up.
+import unicode
+import ./fraction { Count }
+import ./gaps
+import ./gears { Gears, Sweeps }
+import ./lay { Design }
+
+pub fn heading(design: Design) -> Text {
+  "Spool {short(design.width)} mm wide, line {short(design.line)} mm thick, "
+    + "clearance {short(design.clearance)} mm, {design.sweeps.with_noun("sweep")}\n"
+}
+
+// All about one pair of gears.
+pub fn details(design: Design, gears: Gears) -> Text {
+  [summary(design, gears), repeats(design, gears), layers(design, gears)].join("\n")
+}
+
+fn short(length: lay.Length) -> Text { length.text().without_trailing_zeros() }
+
+type Turns = Decimal(3)
+
+fn turns_per_sweep(gears: Gears) -> Turns { Turns(gears.guide).div(gears.spool, :half_up) }
+
+fn expansion(gears: Gears) -> Text {
+  terms = fraction.terms(gears).map(term => "{term}")
+  if terms.size == 1 { "[{terms[0]}]" } else { "[{terms[0]}; {terms[1..].join(", ")}]" }
+}
+
+fn summary(design: Design, gears: Gears) -> Text {
+  "Gears {gears} make {turns_per_sweep(gears)} turns a sweep, or {expansion(gears)}.\n"
+    + "{verdict(design, gears)}\n"
+}
+
+fn verdict(design: Design, gears: Gears) -> Text {
+  clash = lay.first_clash(design, gears)
+  closest = fraction.closest_within(gears, clash else design.sweeps).now
+  apart = design.along_spool(gears, closest.miss)
+  sweep = clash else return "Accepted: the closest passes are {apart} mm apart."
+  if closest.miss == 0 {
+    return "Rejected: sweep {sweep} lands exactly on the first pass."
+  }
+
+  "Rejected: sweep {sweep} lands {apart} mm from the first pass."
+}
+
+fn distance_text(design: Design, gears: Gears, teeth: Count) -> Text {
+  "{teeth}/{gears.spool} ({design.along_spool(gears, teeth)} mm)"
+}
+
+fn repeats(design: Design, gears: Gears) -> Text {
+  var rows: List<List<Text>> = [["sweep", "turns", "misses the start by"]]
+  for near in fraction.near_repeats(gears) {
+    rows.push(["{near.sweeps}", "{near.turns}", distance_text(design, gears, near.miss)])
+  }
+
+  exact = fraction.repeat(gears)
+  rows.push(["{exact.sweeps}", "{exact.turns}", "nothing: the pattern repeats exactly"])
+  "Repeats, in fractions of a turn (and along the spool):\n"
+    + unicode.format_table(rows, [:right, :right])
+}
+
+// Stops at the exact repeat, since no later sweep splits a gap.
+fn layers(design: Design, gears: Gears) -> Text {
+  repeat = fraction.repeat(gears).sweeps
+  var rows: List<List<Text>> = [["sweep", "lands at", "evenness", "gaps"]]
+  for sweep in 1..=min(design.sweeps, repeat) { rows.push(layer(design, gears, sweep)) }
+
+  table = "Gaps between passes as the layers build up:\n"
+    + unicode.format_table(rows, [:right, :right, :right])
+  if design.sweeps <= repeat { return table }
+  table + "Every later sweep lands on an earlier pass too.\n"
+}
+
+fn layer(design: Design, gears: Gears, sweep: Sweeps) -> List<Text> {
+  between = gaps.after(gears, sweep)
+  [
+    "{sweep}",
+    "{sweep * gears.guide % gears.spool}/{gears.spool}",
+    "{gaps.evenness(between)}%",
+    between.map(gap => "{gap.count} x {distance_text(design, gears, gap.teeth)}").join(" + "),
+  ]
+}
