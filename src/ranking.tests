@@ -1,0 +1,66 @@
+import ./model { FewSweeps }
+
+type SmallGear = Int where 1 <= it <= 30
+type SmallTop = Int where 1 <= it <= 12
+
+fn design(clearance: lay.Length, sweeps: Sweeps) -> Design {
+  Design { width: 22.25, line: 0.25, clearance, sweeps }
+}
+
+fn names(ranking: Ranking) -> List<Text> { ranking.best.map(choice => "{choice.gears}") }
+
+expect rank(design(0.25, 10), [], 10) == Ranking { pairs: 0, accepted_pairs: 0, best: [] }
+
+test "an even ratio beats an uneven one, which beats a rejected one" {
+  // 35:34 creeps around the spool, and 55:35 repeats at sweep 7.
+  ranking = rank(design(0.25, 10), [55, 34, 35], 3)
+  expect names(ranking) == ["55:34", "35:34", "55:35"]
+}
+
+test "a ratio is listed once, with its smallest gears" {
+  ranking = rank(design(0.25, 10), [40, 10, 20], 10)
+  expect names(ranking) == ["10:10", "20:10", "40:10"]
+  expect ranking.pairs == 6 and ranking.accepted_pairs == 0
+}
+
+// Ranks as README.md says, from the model's answers, with every ratio in memory at once.
+fn plain_ranking(asked: Design, counts: [Teeth]) -> List<Gears> {
+  var ratios = List<Gears>()
+  for guide in counts.sorted() {
+    for spool in counts.filter(spool => spool <= guide) {
+      if ratios.any(seen => seen.guide * spool == seen.spool * guide) { continue }
+      ratios.push(Gears { guide, spool })
+    }
+  }
+
+  ratios.sorted_by(gears => {
+    lasts = model.first_clash(asked, gears) else (asked.sweeps + 1)
+    repeat = model.landings(gears, gears.spool)[1..].find(0) else panic("a ratio repeats")
+    evenness = model.worst_evenness(gears, asked.sweeps)
+    (-lasts, -evenness, -repeat, F64(gears.guide) / F64(gears.spool))
+  })
+}
+
+test "the ranking is the model's" (
+  given: List<SmallGear>,
+  sweeps: FewSweeps,
+  top: SmallTop,
+  hundredths: u8,
+) {
+  counts = Set.of(given.first_items(8).map(count => Teeth(count))).keys()
+  asked = design(lay.Millimeters.units(10 * Int(hundredths)), sweeps)
+  ranking = rank(asked, counts, top)
+  expect ranking.best.map(choice => choice.gears) == plain_ranking(asked, counts).first_items(top)
+  expect ranking.pairs == counts.size * (counts.size + 1) / 2
+  expect ranking.accepted_pairs == counts.sum(guide => counts.count(spool => {
+    spool <= guide and model.first_clash(asked, Gears { guide, spool }) is none
+  }))
+}
+
+test "dropping choices along the way loses none of the best" {
+  counts = List.filled_by(29, at => Teeth(12 + at))
+  asked = design(0.9, 8)
+  top = each(1, 7, 1000)
+  expect rank(asked, counts, top).best.map(choice => choice.gears)
+    == plain_ranking(asked, counts).first_items(top)
+}
