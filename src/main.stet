@@ -2,20 +2,25 @@ import cli
 import io
 import ./gears { Gears, Sweeps }
 import ./lay { Design, Length }
+import ./ranking { Top }
 import ./report
+import ./tooth_counts { ToothCounts }
 
 // Picks a spool winding ratio whose turns fill the gaps evenly.
 data Options {
   width: Length,        // the spool's width between its flanges
   line: Length,         // the line's thickness
-  gears: Gears,         // the pair to examine, such as 55:21
-  clearance: Length?,   // the least distance between the centers of passes (default: --line)
+  teeth: ToothCounts?,  // the available tooth counts, such as 12-20,34,55
+  gears: Gears?,        // one pair to examine in place of --teeth, such as 55:21
+  clearance: Length?,   // the least distance between the centers of passes (--line by default)
   sweeps: Sweeps = 10,  // how many sweeps, there and back, have to keep the clearance
+  top: Top = 10,        // how many ratios to list
 } where 0 < line < width, "--line has to be more than 0, and less than --width"
 
 Options is cli.Cli {
   width as "--width MM",
   line as "--line MM",
+  teeth as "--teeth LIST",
   gears as "--gears GUIDE:SPOOL",
   clearance as "--clearance MM"
 }
@@ -24,6 +29,20 @@ table Exit    | code: u8 {
   accepted    | 0
   rejected    | 1
   output_lost | 3
+}
+
+data Answer { text: Text, exit: Exit }
+
+fn choose(design: Design, teeth: ToothCounts, top: Top) -> Answer {
+  ranked = ranking.rank(design, teeth.counts, top)
+  choices = report.choices(design, ranked)
+  pick = ranked.pick() else return Answer { text: "{choices}\n{report.no_pick}", exit: :rejected }
+  Answer { text: "{choices}\n{report.recommendation(design, pick)}", exit: :accepted }
+}
+
+fn examine(design: Design, gears: Gears) -> Answer {
+  exit: Exit = if lay.first_clash(design, gears) is none { :accepted } else { :rejected }
+  Answer { text: report.details(design, gears), exit }
 }
 
 fn main() -> u8 {
@@ -35,14 +54,15 @@ fn main() -> u8 {
     sweeps: options.sweeps,
   }
 
-  text = "{report.heading(design)}\n{report.details(design, options.gears)}"
-  io.write_stdout(text) catch e {
+  answer = match (options.teeth, options.gears) {
+    (some(teeth), none) => choose(design, teeth, options.top)
+    (none, some(gears)) => examine(design, gears)
+    else => return cli.report(cli.invalid("linelay", "give either --teeth or --gears"))
+  }
+
+  io.write_stdout("{report.heading(design)}\n{answer.text}") catch e {
     return io.report(Exit.output_lost.code, "linelay: output was lost: {e}")
   }
 
-  if lay.first_clash(design, options.gears) is none {
-    Exit.accepted.code
-  } else {
-    Exit.rejected.code
-  }
+  answer.exit.code
 }

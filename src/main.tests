@@ -86,3 +86,62 @@ test "a number that's out of range is refused" with scenarios {
     )
   })
 }
+
+test "the ranking is followed by the details of the best choice" with scenarios {
+  ranked = """
+    Spool 22.25 mm wide, line 0.25 mm thick, clearance 0.25 mm, 6 sweeps
+
+    Accepted 6 of 10 gear pairs. Each ratio is listed once, with its smallest gears:
+    rank  gears  turns  evenness   closest  repeat  verdict   continued fraction
+       1  55:34  1.618     37.5%  2.400 mm      34  accepted  [1; 1, 1, 1, 1, 1, 1, 2]
+       2  34:21  1.619     37.5%  2.588 mm      21  accepted  [1; 1, 1, 1, 1, 1, 2]
+       3  55:21  2.619     37.5%  1.600 mm      21  accepted  [2; 1, 1, 1, 1, 1, 2]
+
+    The best choice is 55:34.
+
+    """
+
+  with_tool(() => {
+    (_, some(details)) = run("--gears 55:34 --sweeps 6").stdout.cut_text("\n\n")
+      else panic("a blank line follows the heading")
+    expect run("--teeth 13,21,34,55 --sweeps 6 --top 3")
+      == CommandResult { stdout: ranked + details }
+  })
+}
+
+test "nothing is recommended if every ratio is rejected" with scenarios {
+  stdout = """
+    Spool 22.25 mm wide, line 0.25 mm thick, clearance 0.25 mm, 10 sweeps
+
+    Accepted 0 of 10 gear pairs. Each ratio is listed once, with its smallest gears:
+    rank  gears  turns  evenness   closest  repeat  verdict              continued fraction
+       1  30:25  1.200      0.0%  0.000 mm       5  rejected at sweep 5  [1; 5]
+       2  25:20  1.250      0.0%  0.000 mm       4  rejected at sweep 4  [1; 4]
+       3  30:20  1.500      0.0%  0.000 mm       2  rejected at sweep 2  [1; 2]
+       4  25:10  2.500      0.0%  0.000 mm       2  rejected at sweep 2  [2; 2]
+
+    No ratio keeps the clearance. Try fewer sweeps, less clearance or other gears.
+
+    """
+
+  with_tool(() => {
+    expect run("--teeth 10,20,25,30 --top 4") == CommandResult { exit_code: 1, stdout }
+  })
+}
+
+test "the clearance is the line's thickness unless it's given" with scenarios {
+  with_tool(() => {
+    expect run_command("--width 22.8 --line 0.8 --gears 55:21").exit_code == 0
+    expect run_command("--width 22.801 --line 0.801 --gears 55:21").exit_code == 1
+  })
+}
+
+test "the gears have to be given in one way" with scenarios {
+  with_tool(() => {
+    expect run(each("", "--teeth 21,55 --gears 55:21")) == refusal("give either --teeth or --gears")
+    expect run("--teeth 21,55 --top 0") == refusal("--top: has to be at least 1")
+    expect run("--teeth 20-12") == refusal(
+      "--teeth has to list tooth counts from 1 to 1000000, or rising ranges of them, as in 12-20,34,55"
+    )
+  })
+}

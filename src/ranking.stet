@@ -24,6 +24,7 @@ spec fn has_accepted_first(choices: [Choice]) -> Bool {
 pub fn rank(design: Design, counts: [Teeth], top: Top) -> Ranking {
   claim every choice in result.best { is_judged_fairly(design, choice) }
   claim has_accepted_first(result.best)
+  claim if result.pick() is some(gears) { keeps_clear(design, gears, design.sweeps) }
 
   var best = List<Choice>(), pairs = 0, accepted_pairs = 0
   for guide in counts {
@@ -47,7 +48,13 @@ pub fn rank(design: Design, counts: [Teeth], top: Top) -> Ranking {
   Ranking { pairs, accepted_pairs, best }
 }
 
-pub fn judge(design: Design, gears: Gears) -> Choice {
+// The ratio to recommend, if any is accepted.
+pub fn Ranking.pick(self) -> Gears? {
+  best = try @best.first()
+  if best.clash is none { best.gears } else { none }
+}
+
+fn judge(design: Design, gears: Gears) -> Choice {
   claim result.gears == gears and is_judged_fairly(design, result)
 
   Choice {

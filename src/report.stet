@@ -5,11 +5,44 @@ import ./fraction { Count }
 import ./gaps
 import ./gears { Gears, Sweeps }
 import ./lay { Design }
+import ./ranking { Choice, Ranking }
 
 pub fn heading(design: Design) -> Text {
   "Spool {short(design.width)} mm wide, line {short(design.line)} mm thick, "
     + "clearance {short(design.clearance)} mm, {design.sweeps.with_noun("sweep")}\n"
 }
+
+pub fn choices(design: Design, ranking: Ranking) -> Text {
+  var rows: List<List<Text>> = [
+    ["rank", "gears", "turns", "evenness", "closest", "repeat", "verdict", "continued fraction"],
+  ]
+  for at, choice in ranking.best { rows.push(choice_row(design, at + 1, choice)) }
+
+  "Accepted {ranking.accepted_pairs.with_commas()} of {ranking.pairs.with_noun("gear pair")}. "
+    + "Each ratio is listed once, with its smallest gears:\n"
+    + unicode.format_table(rows, [:right, :right, :right, :right, :right, :right])
+}
+
+fn choice_row(design: Design, place: Int, choice: Choice) -> List<Text> {
+  closest = fraction.closest_within(choice.gears, design.sweeps).now.miss
+  [
+    "{place}",
+    "{choice.gears}",
+    "{turns_per_sweep(choice.gears)}",
+    "{choice.evenness}%",
+    "{design.along_spool(choice.gears, closest)} mm",
+    "{choice.repeat.sweeps}",
+    if choice.clash is some(sweep) { "rejected at sweep {sweep}" } else { "accepted" },
+    expansion(choice.gears),
+  ]
+}
+
+pub fn recommendation(design: Design, pick: Gears) -> Text {
+  "The best choice is {pick}.\n{details(design, pick)}"
+}
+
+pub const no_pick =
+  "No ratio keeps the clearance. Try fewer sweeps, less clearance or other gears.\n"
 
 // All about one pair of gears.
 pub fn details(design: Design, gears: Gears) -> Text {
