@@ -29,6 +29,7 @@ table Exit    | code: u8 {
   accepted    | 0
   rejected    | 1
   output_lost | 3
+  pipe_closed | 141
 }
 
 data Answer { text: Text, exit: Exit }
@@ -61,6 +62,7 @@ fn main() -> u8 {
   }
 
   io.write_stdout("{report.heading(design)}\n{answer.text}") catch e {
+    if e.reason is :closed { return Exit.pipe_closed.code }
     return io.report(Exit.output_lost.code, "linelay: output was lost: {e}")
   }
 

@@ -1,0 +1,57 @@
+#!/bin/sh
+# Runs the built program on large inputs, and with output that can't be written.
+set -eu
+
+# Runs the program, saves what it prints in the files out and err, and checks its exit code.
+expect_exit() {
+  expected=$1
+  shift
+  code=0
+  "$PROGRAM" "$@" > out 2> err || code=$?
+  [ "$code" = "$expected" ] || { echo "$*: exit code $code, not $expected: $(cat err)"; exit 1; }
+}
+
+expect_text() {
+  grep -qF -- "$1" out || { echo "expected '$1' in: $(head -n 20 out)"; exit 1; }
+}
+
+# Checks that there are $1 layers, and that each has one gap for each pass, adding up to one turn.
+expect_layers() {
+  awk -v expected="$1" '
+    $5 == "x" {
+      gaps = 0; teeth = 0; layers++
+      for (at = 4; at < NF; at += 6) {
+        split($(at + 2), share, "/")
+        gaps += $at; teeth += $at * share[1]
+      }
+      if (gaps != $1 + 1 || teeth != share[2]) { print "wrong gaps: " $0; exit 1 }
+    }
+    END { if (layers != expected) { print layers " layers, not " expected; exit 1 } }
+  ' out
+}
+
+# The largest numbers, with a ratio that takes as long as it can to repeat.
+expect_exit 1 --width 1000000 --line 0.001 --gears 1000000:999999 --sweeps 1000000
+expect_text "Rejected: sweep 999999 lands exactly on the first pass."
+expect_layers 999999
+
+# Two Fibonacci numbers have a long continued fraction.
+expect_exit 0 --width 1000000 --line 0.001 --teeth 514229,832040 --sweeps 514228
+expect_text "The best choice is 832040:514229."
+expect_layers 514228
+
+# Millions of pairs.
+expect_exit 0 --width 20 --line 0.2 --teeth 1-3000
+expect_text "of 4,501,500 gear pairs"
+expect_layers 10
+
+# A reader that goes away isn't worth a message, but a full disk is.
+"$PROGRAM" --width 20 --line 0.2 --teeth 1-300 --top 99999 2> err | head -n 1 > out
+[ ! -s err ] || { echo "a closed pipe was reported: $(cat err)"; exit 1; }
+
+if [ -w /dev/full ]; then
+  code=0
+  "$PROGRAM" --width 20 --line 0.2 --gears 55:21 > /dev/full 2> err || code=$?
+  [ "$code" = 3 ] || { echo "a full disk gave exit code $code"; exit 1; }
+  grep -q "output was lost" err
+fi
