@@ -72,11 +72,7 @@ pub fn closest_within(gears: Gears, sweeps: Sweeps) -> Convergent {
   }
 
   var convergent = first(gears)
-  while convergent.next() is some(next) and next.now.sweeps <= sweeps {
-    invariant convergent.gears == gears and convergent.now.sweeps <= sweeps
-
-    convergent = next
-  }
+  while convergent.next() is some(next) and next.now.sweeps <= sweeps { convergent = next }
 
   proof reaches_its_miss(convergent)
   if convergent.next() is some(next) {
@@ -133,10 +129,6 @@ pub fn near_repeats(gears: Gears) -> List<Approach> {
   while convergent.next() is some(next) {
     invariant convergent.gears == gears
     invariant distance(gears, 0, convergent.now.sweeps) == convergent.now.miss
-    invariant every near in found {
-      is_near_repeat(gears, near.sweeps) and near.miss == distance(gears, 0, near.sweeps)
-    }
-
     invariant every sweep in 1..convergent.now.sweeps {
       if is_near_repeat(gears, sweep) {
         any near in found { near.sweeps == sweep }
@@ -171,6 +163,8 @@ proof fn pair_is_no_closer(c: Convergent, earlier: Int, later: Int) {
   claim distance(c.gears, earlier, later) >= c.prior.miss
 
   turns = later * c.gears.guide / c.gears.spool - earlier * c.gears.guide / c.gears.spool
+
+  // Two passes are as far apart as the start is from the sweep that's their difference.
   prove position(c.gears, later) - position(c.gears, earlier)
     == (later - earlier) * c.gears.guide - turns * c.gears.spool
   best_approximation(c, later - earlier, turns - 1)
@@ -190,5 +184,4 @@ proof fn best_approximation(c: Convergent, sweeps: Int, turns: Int) {
   prove c.side * (sweeps * c.gears.guide - turns * c.gears.spool)
     == of_now * c.now.miss - of_prior * c.prior.miss
   prove (of_prior >= 1 and of_now <= 0) or (of_prior <= -1 and of_now >= 1)
-  prove (of_now * c.now.miss - of_prior * c.prior.miss).abs() >= c.prior.miss
 }

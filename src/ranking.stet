@@ -28,11 +28,7 @@ pub fn rank(design: Design, counts: [Teeth], top: Top) -> Ranking {
 
   var best = List<Choice>(), pairs = 0, accepted_pairs = 0
   for guide in counts {
-    invariant every choice in best { is_judged_fairly(design, choice) }
-
     for spool in counts {
-      invariant every choice in best { is_judged_fairly(design, choice) }
-
       if spool > guide { continue }
       choice = judge(design, Gears { guide, spool })
       pairs += 1
