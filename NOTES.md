@@ -24,3 +24,16 @@ SPEC.md is a short brief. These are the readings that the program takes.
 4. The gaps that are printed are the real ones between neighboring passes.
 5. A near repeat comes closer to the start than every sweep before it, and none is left out.
 6. A rejected ratio is never recommended, or ranked above an accepted one.
+
+## Other rules that a user would notice
+- The guide travels the spool's width less one thickness of line, so the line has to be thinner
+  than the spool is wide.
+- A gap of exactly the clearance is allowed, and a clearance of 0 rejects nothing.
+- A tooth count is a size and not a single gear, so it can be paired with itself. Giving it twice
+  changes nothing.
+- The spool turns at least once in a sweep, since the larger gear is always the guide's.
+- A gap's millimeters assume that the line keeps its slant. With fewer than two turns in a sweep, a
+  wide gap can come out wider than the spool.
+- The ranking compares evenness as it's printed, rounded down to 0.1%.
+- The table of repeats runs to the exact repeat, even if that's after the chosen sweeps. The table
+  of gaps stops at whichever comes first.
