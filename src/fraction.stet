@@ -52,9 +52,26 @@ pub fn Convergent.next(self) -> Convergent? {
   Convergent { gears: @gears, term, now, prior: @now, side: -@side }
 }
 
+// The fraction a + 1 / (b + 1 / (... + 1 / (top / bottom))), for the terms a, b and so on.
+spec fn folded(terms: [Count], top: Int, bottom: Int) -> (Int, Int) {
+  last = terms.last() else return (top, bottom)
+  folded(terms[..terms.size - 1], last * top + bottom, top)
+}
+
 pub fn terms(gears: Gears) -> List<Count> {
+  claim any factor: Count { folded(result, factor, 0) == (gears.guide, gears.spool) }
+
+  // Only one list of terms with that value has this form.
+  claim result.size >= 1 and every term in result { term >= 1 }
+  claim result.size == 1 or result[result.size - 1] >= 2
+
   var convergent = first(gears), found: List<Count> = [convergent.term]
   while convergent.next() is some(next) {
+    invariant folded(found, convergent.prior.miss, convergent.now.miss)
+      == (gears.guide, gears.spool)
+    invariant found.size >= 1 and found[found.size - 1] == convergent.term
+    invariant found.size == 1 or convergent.now.miss > 0 or convergent.term >= 2
+
     convergent = next
     found.push(next.term)
   }
@@ -65,6 +82,7 @@ pub fn terms(gears: Gears) -> List<Count> {
 // The convergent that holds the closest approach within this many sweeps.
 pub fn closest_within(gears: Gears, sweeps: Sweeps) -> Convergent {
   claim result.gears == gears and result.now.sweeps <= sweeps
+  claim counts_its_turns(gears, result.now)
   claim if result.next() is some(next) { sweeps < next.now.sweeps }
   claim distance(gears, 0, result.now.sweeps) == result.now.miss
   claim every later in 1..=sweeps {
@@ -112,11 +130,21 @@ spec fn is_near_repeat(gears: Gears, sweep: Int) -> Bool {
     and every earlier in 1..sweep { distance(gears, 0, earlier) > distance(gears, 0, sweep) }
 }
 
+// Whether the spool really is `miss` teeth from `turns` whole turns, and no other turn is nearer.
+// Halfway between two turns, it's the one that has been completed.
+spec fn counts_its_turns(gears: Gears, approach: Approach) -> Bool {
+  past = approach.sweeps * gears.guide - approach.turns * gears.spool
+  past.abs() == approach.miss and -gears.spool < 2 * past <= gears.spool
+}
+
 // The near repeats, in the order that they happen.
 pub fn near_repeats(gears: Gears) -> List<Approach> {
   claim every near in result {
     is_near_repeat(gears, near.sweeps) and near.miss == distance(gears, 0, near.sweeps)
   }
+
+  claim every near in result { near.sweeps >= 1 and counts_its_turns(gears, near) }
+  claim every at in 1..result.size { result[at - 1].sweeps < result[at].sweeps }
 
   claim every sweep: Int {
     if sweep >= 1 and is_near_repeat(gears, sweep) {
@@ -129,6 +157,8 @@ pub fn near_repeats(gears: Gears) -> List<Approach> {
   while convergent.next() is some(next) {
     invariant convergent.gears == gears
     invariant distance(gears, 0, convergent.now.sweeps) == convergent.now.miss
+    invariant counts_its_turns(gears, convergent.now)
+    invariant every near in found { near.sweeps < convergent.now.sweeps }
     invariant every sweep in 1..convergent.now.sweeps {
       if is_near_repeat(gears, sweep) {
         any near in found { near.sweeps == sweep }

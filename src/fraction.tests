@@ -35,7 +35,18 @@ test "the closest approach is the model's narrowest gap" (
 }
 
 expect near_repeats(Gears { guide: 55, spool: 21 }).map(near => near.sweeps) == [1, 2, 3, 5, 8]
+expect near_repeats(Gears { guide: 55, spool: 21 }).map(near => near.turns) == [3, 5, 8, 13, 21]
 expect near_repeats(Gears { guide: 60, spool: 20 }).is_empty()
+
+// Two and a half turns are as near to three, but only two have been made.
+expect near_repeats(Gears { guide: 50, spool: 20 }) == [Approach { sweeps: 1, turns: 2, miss: 10 }]
+
+test "a repeat's turns are those that the model counts" (one: FewTeeth, other: FewTeeth) {
+  gears = gears_of(one, other)
+  for approach in near_repeats(gears) + [repeat(gears)] {
+    expect approach.turns == model.nearest_turns(gears, approach.sweeps)
+  }
+}
 
 test "the near repeats are the sweeps that narrow the model's narrowest gap" (
   one: FewTeeth,

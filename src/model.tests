@@ -24,6 +24,17 @@ pub fn landings(gears: Gears, sweeps: Int) -> List<Int> {
   found
 }
 
+// The whole number of turns that the spool is nearest to after this many sweeps.
+pub fn nearest_turns(gears: Gears, sweeps: Int) -> Int {
+  var turns = 0, tooth = 0
+  for _ in 0..sweeps * gears.guide {
+    tooth += 1
+    if tooth == gears.spool { (turns, tooth) = (turns + 1, 0) }
+  }
+
+  if gears.spool - tooth < tooth { turns + 1 } else { turns }
+}
+
 // The gap from each pass to the next one around the spool, narrowest first.
 pub fn gaps(gears: Gears, sweeps: Int) -> List<Int> {
   marks = landings(gears, sweeps).sorted() + [Int(gears.spool)]
