@@ -13,7 +13,9 @@ pub type Convergent {
   pub readonly term: Count,
   pub readonly now: Approach,
   pub readonly prior: Approach,
-  side: Int,  // 1 if `now` is past the whole turn, and -1 if it falls short. `prior` is opposite.
+
+  // 1 if `now` is past the whole turn, and -1 if it falls short. `prior` is opposite.
+  pub readonly side: Int,
 }
   claim @side == 1 or @side == -1
   claim @now.sweeps >= 1 and @prior.sweeps <= @now.sweeps and @now.miss < @prior.miss

@@ -1,12 +1,37 @@
 // The gaps between neighboring passes. However many passes there are, the gaps have at most three
 // sizes (the three-distance theorem), and one convergent gives them all.
-import ./fraction { Convergent, Count }
-import ./gears { Gears, Sweeps, distance }
+part proofs/three_distances
+
+import ./fraction { Approach, Convergent, Count }
+import ./gears { Gears, Sweeps, distance, position }
 
 // `count` gaps of the same size.
 pub data Gap { teeth: Count, count: Int }
 
 data Neighbor { sweeps: Count, miss: Count }
+
+// How far it is forward around the spool from one pass to another. Passes that land on the same
+// tooth lie in the order that they were laid, and a pass is a whole turn from itself.
+spec fn ahead(gears: Gears, from: Int, to: Int) -> Int {
+  apart = position(gears, to) - position(gears, from)
+  if apart > 0 or (apart == 0 and to > from) { apart } else { apart + gears.spool }
+}
+
+// The real gap from a pass to its neighbor, which is the nearest of passes 0 to `sweeps` ahead.
+pub spec fn gap_after(gears: Gears, sweeps: Int, pass: Int) -> Int {
+  opaque
+
+  claim every other in 0..=sweeps { result <= ahead(gears, pass, other) }
+  claim sweeps < 0 or any other in 0..=sweeps { result == ahead(gears, pass, other) }
+
+  if sweeps <= 0 { return ahead(gears, pass, 0) }
+  min(gap_after(gears, sweeps - 1, pass), ahead(gears, pass, sweeps))
+}
+
+// How many of the real gaps have this size.
+pub spec fn gaps_of_size(gears: Gears, sweeps: Int, teeth: Int) -> Int {
+  range_list(0, sweeps + 1).count(pass => gap_after(gears, sweeps, pass) == teeth)
+}
 
 // The gaps between passes 0 to `sweeps`, narrowest first. A pass that lands on another leaves a
 // gap of 0.
@@ -15,6 +40,14 @@ pub fn after(gears: Gears, sweeps: Sweeps) -> List<Gap> {
   claim result.sum(gap => gap.count) == sweeps + 1
   claim 1 <= result.size <= 3 and every gap in result { gap.count >= 1 }
   claim every at in 1..result.size { result[at - 1].teeth < result[at].teeth }
+
+  // These are the real gaps, and all of them.
+  claim every gap in result { gap.count == gaps_of_size(gears, sweeps, gap.teeth) }
+  claim every pass in 0..=sweeps {
+    any gap in result { gap.teeth == gap_after(gears, sweeps, pass) }
+  } by {
+    is_counted(gears, sweeps, pass)
+  }
 
   // The narrowest gap is the distance between the two closest passes.
   claim any pass in 1..=sweeps { distance(gears, 0, pass) == result[0].teeth }
@@ -25,6 +58,7 @@ pub fn after(gears: Gears, sweeps: Sweeps) -> List<Gap> {
   closest = fraction.closest_within(gears, sweeps)
   near = closest.now
   far = far_neighbor(closest, sweeps)
+  proof three_distances(closest, sweeps, far)
 
   // The gaps on either side of pass 0 recur beside later passes. The rest are as wide as both.
   passes = sweeps + 1
