@@ -1,6 +1,6 @@
 // The gaps between neighboring passes. However many passes there are, the gaps have at most three
 // sizes (the three-distance theorem), and one convergent gives them all.
-part proofs/three_distances
+part proofs/evenness, proofs/three_distances
 
 import ./fraction { Approach, Convergent, Count }
 import ./gears { Gears, Sweeps, distance, position }
@@ -33,6 +33,32 @@ pub spec fn gaps_of_size(gears: Gears, sweeps: Int, teeth: Int) -> Int {
   range_list(0, sweeps + 1).count(pass => gap_after(gears, sweeps, pass) == teeth)
 }
 
+// The narrowest and the widest of the real gaps that follow passes 0 to `last`.
+spec fn extremes(gears: Gears, sweeps: Int, last: Int) -> (Int, Int) {
+  opaque
+
+  claim every pass in 0..=last { result.0 <= gap_after(gears, sweeps, pass) <= result.1 }
+  claim last < 0 or any pass in 0..=last { result.0 == gap_after(gears, sweeps, pass) }
+  claim last < 0 or any pass in 0..=last { result.1 == gap_after(gears, sweeps, pass) }
+
+  gap = gap_after(gears, sweeps, last)
+  if last <= 0 { return (gap, gap) }
+  (least, most) = extremes(gears, sweeps, last - 1)
+  (min(least, gap), max(most, gap))
+}
+
+pub spec fn narrowest(gears: Gears, sweeps: Int) -> Int {
+  claim sweeps < 0 or result >= 0
+
+  extremes(gears, sweeps, sweeps).0
+}
+
+spec fn widest(gears: Gears, sweeps: Int) -> Int {
+  claim sweeps < 0 or result >= gap_after(gears, sweeps, sweeps) >= 1
+
+  extremes(gears, sweeps, sweeps).1
+}
+
 // The gaps between passes 0 to `sweeps`, narrowest first. A pass that lands on another leaves a
 // gap of 0.
 pub fn after(gears: Gears, sweeps: Sweeps) -> List<Gap> {
@@ -48,6 +74,9 @@ pub fn after(gears: Gears, sweeps: Sweeps) -> List<Gap> {
   } by {
     is_counted(gears, sweeps, pass)
   }
+
+  claim result[0].teeth == narrowest(gears, sweeps)
+  claim result[result.size - 1].teeth == widest(gears, sweeps)
 
   // The narrowest gap is the distance between the two closest passes.
   claim any pass in 1..=sweeps { distance(gears, 0, pass) == result[0].teeth }
@@ -111,6 +140,19 @@ fn add(edit gaps: List<Gap>, gap: Gap) {
 // 100 means that all the gaps are the same size.
 pub type Percent = Decimal(1)
 
+// The narrowest real gap in thousandths of the widest, rounded down.
+pub spec fn real_evenness(gears: Gears, sweeps: Int) -> Int {
+  if sweeps < 0 { 0 } else { 1000 * narrowest(gears, sweeps) / widest(gears, sweeps) }
+}
+
+// The least that it is after any sweep up to this one.
+pub spec fn lowest_evenness(gears: Gears, sweeps: Int) -> Int {
+  claim sweeps < 1 or result <= real_evenness(gears, sweeps)
+
+  if sweeps <= 1 { return real_evenness(gears, 1) }
+  min(lowest_evenness(gears, sweeps - 1), real_evenness(gears, sweeps))
+}
+
 // The narrowest gap as a share of the widest, rounded down.
 pub fn evenness(gaps: [Gap]) -> Percent {
   Percent.units(1000 * gaps[0].teeth / gaps[gaps.size - 1].teeth)
@@ -119,11 +161,26 @@ pub fn evenness(gaps: [Gap]) -> Percent {
 // The lowest evenness after any sweep up to this one. Between two convergents the narrowest gap
 // stays as it is and the widest can only shrink, so the lowest comes at a convergent.
 pub fn worst_evenness(gears: Gears, sweeps: Sweeps) -> Percent {
+  claim result.units == lowest_evenness(gears, sweeps)
+
   var convergent = fraction.first(gears), worst = evenness(after(gears, 1))
   while convergent.next() is some(next) and next.now.sweeps <= sweeps {
+    invariant convergent.gears == gears and convergent.now.sweeps <= sweeps
+    invariant worst.units == lowest_evenness(gears, convergent.now.sweeps)
+
+    proof fraction.none_closer_before(next)
+    if convergent.now.sweeps < next.now.sweeps {
+      proof lowest_stays(convergent, next.now.sweeps - 1)
+    }
+
     convergent = next
     worst = min(worst, evenness(after(gears, next.now.sweeps)))
   }
 
+  if convergent.next() is some(next) {
+    proof fraction.none_closer_before(next)
+  }
+
+  proof lowest_stays(convergent, sweeps)
   worst
 }

@@ -1,0 +1,108 @@
+// Why the lowest evenness comes at a convergent.
+part of gaps
+
+// The rule for a gap between two passes is the same for the two that come a sweep later.
+proof fn ahead_shifts(gears: Gears, from: Int, to: Int) {
+  require from >= 0, to >= 0
+  claim ahead(gears, from + 1, to + 1) == ahead(gears, from, to)
+
+  ahead_by_turns(gears, from, to)
+  ahead_is(gears, from + 1, to + 1, turns_between(gears, from, to), ahead(gears, from, to))
+}
+
+// A new pass can only split a gap, and its own is no wider than the last new pass's was.
+proof fn no_gap_widens(gears: Gears, sweeps: Int) {
+  require sweeps >= 0
+  claim widest(gears, sweeps + 1) <= widest(gears, sweeps)
+
+  prove every pass in 0..=sweeps {
+    gap_after(gears, sweeps + 1, pass) <= gap_after(gears, sweeps, pass)
+  }
+
+  prove every other in 0..=sweeps {
+    gap_after(gears, sweeps + 1, sweeps + 1) <= ahead(gears, sweeps, other)
+  } by {
+    ahead_shifts(gears, sweeps, other)
+  }
+
+  prove gap_after(gears, sweeps + 1, sweeps + 1) <= gap_after(gears, sweeps, sweeps)
+}
+
+proof fn widest_shrinks(gears: Gears, earlier: Int, later: Int) {
+  require 0 <= earlier <= later
+  claim widest(gears, later) <= widest(gears, earlier)
+  decreases later
+
+  if earlier < later {
+    widest_shrinks(gears, earlier, later - 1)
+    no_gap_widens(gears, later - 1)
+  }
+}
+
+// The narrowest gap is no wider than the distance from the start to the last pass.
+proof fn narrowest_at_most(gears: Gears, sweeps: Int) {
+  require sweeps >= 1
+  claim narrowest(gears, sweeps) <= distance(gears, 0, sweeps)
+
+  prove gap_after(gears, sweeps, 0) <= ahead(gears, 0, sweeps)
+  prove gap_after(gears, sweeps, sweeps) <= ahead(gears, sweeps, 0)
+}
+
+proof fn narrowest_at_least(gears: Gears, sweeps: Int, teeth: Int) {
+  require sweeps >= 0, teeth <= gears.spool
+  require every later in 1..=sweeps {
+    every earlier in 0..later { distance(gears, earlier, later) >= teeth }
+  }
+
+  claim narrowest(gears, sweeps) >= teeth
+
+  prove every pass in 0..=sweeps { gap_after(gears, sweeps, pass) >= teeth } by {
+    prove every other in 0..=sweeps { ahead(gears, pass, other) >= teeth } by {
+      prove pass == other or distance(gears, min(pass, other), max(pass, other)) >= teeth
+    }
+  }
+}
+
+// From a convergent until the next, the evenness is never lower than it was at first.
+proof fn no_less_even(convergent: Convergent, sweeps: Int) {
+  spec gears = convergent.gears
+
+  require convergent.now.sweeps <= sweeps
+  require convergent.now.miss == 0 or every later in 1..=sweeps {
+    every earlier in 0..later { distance(gears, earlier, later) >= convergent.now.miss }
+  }
+
+  claim real_evenness(gears, sweeps) >= real_evenness(gears, convergent.now.sweeps)
+
+  fraction.reaches_its_miss(convergent)
+  narrowest_at_most(gears, convergent.now.sweeps)
+  narrowest_at_least(gears, sweeps, convergent.now.miss)
+  widest_shrinks(gears, convergent.now.sweeps, sweeps)
+  share_grows(
+    narrowest(gears, convergent.now.sweeps),
+    widest(gears, convergent.now.sweeps),
+    narrowest(gears, sweeps),
+    widest(gears, sweeps),
+  )
+}
+
+proof fn share_grows(part: Int, whole: Int, larger_part: Int, smaller_whole: Int) {
+  require 0 <= part <= larger_part, 1 <= smaller_whole <= whole
+  claim 1000 * part / whole <= 1000 * larger_part / smaller_whole
+}
+
+proof fn lowest_stays(convergent: Convergent, sweeps: Int) {
+  spec gears = convergent.gears
+
+  require convergent.now.sweeps <= sweeps
+  require convergent.now.miss == 0 or every later in 1..=sweeps {
+    every earlier in 0..later { distance(gears, earlier, later) >= convergent.now.miss }
+  }
+
+  claim lowest_evenness(gears, sweeps) == lowest_evenness(gears, convergent.now.sweeps)
+
+  if convergent.now.sweeps < sweeps {
+    lowest_stays(convergent, sweeps - 1)
+    no_less_even(convergent, sweeps)
+  }
+}
