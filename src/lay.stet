@@ -1,4 +1,6 @@
 // Judges a pair of gears on a real spool.
+part proofs/guide
+
 import ./fraction { Count }
 import ./gears { Gears, Sweeps, distance, position }
 
@@ -12,10 +14,46 @@ pub data Design { width: Length, line: Length, clearance: Length, sweeps: Sweeps
 // The center of the line stops half a thickness short of each flange.
 pub fn Design.travel(self) -> Millimeters { @width - @line }
 
+// The spool's angle, this many teeth after a pass begins.
+spec fn angle(gears: Gears, pass: Int, teeth: Int) -> Int {
+  (pass * gears.guide + teeth) % gears.spool
+}
+
+// How far the center of the line is from the near flange, this many teeth into a sweep. It's a
+// weighted mean of the two ends, and is multiplied by 2 * guide to keep it whole.
+spec fn guide_place(design: Design, gears: Gears, teeth: Int) -> Int {
+  near_end = design.line.units
+  far_end = 2 * design.width.units - design.line.units
+  from_halfway = (2 * teeth - gears.guide).abs()
+  near_end * from_halfway + far_end * (gears.guide - from_halfway)
+}
+
+// How far apart the guide is at two points of its sweep, on the same scale.
+spec fn separation(design: Design, gears: Gears, one: Int, other: Int) -> Int {
+  (guide_place(design, gears, one) - guide_place(design, gears, other)).abs()
+}
+
+// Whether two points of a sweep are both on the way out, or both on the way back.
+spec fn go_the_same_way(gears: Gears, one: Int, other: Int) -> Bool {
+  0 <= min(one, other)
+    and max(one, other) <= gears.guide
+    and (2 * max(one, other) <= gears.guide or 2 * min(one, other) >= gears.guide)
+}
+
 // How far apart two passes lie along the spool, if they're this many teeth apart around it. The
 // guide goes there and back in `guide` teeth. This rounds down, so a distance that's less than the
 // clearance is never shown as equal to it.
 pub fn Design.along_spool(self, gears: Gears, teeth: Count) -> Millimeters {
+  claim every start in 0..=gears.guide {
+    if go_the_same_way(gears, start, start + teeth) {
+      result.units == separation(self, gears, start, start + teeth) / (2 * gears.guide)
+    }
+  } by {
+    if go_the_same_way(gears, start, start + teeth) {
+      moves_steadily(self, gears, start, start + teeth)
+    }
+  }
+
   Millimeters.units(2 * @travel().units * teeth / gears.guide)
 }
 
@@ -29,6 +67,59 @@ pub spec fn clash(design: Design, gears: Gears, earlier: Int, later: Int) -> Boo
 pub spec fn keeps_clear(design: Design, gears: Gears, last: Int) -> Bool {
   every later in 1..=last {
     every earlier in 0..later { not clash(design, gears, earlier, later) }
+  }
+}
+
+// Whether two passes are side by side at these points of their sweeps, and inside the clearance.
+spec fn crowd(
+  design: Design,
+  gears: Gears,
+  earlier: Int,
+  one: Int,
+  later: Int,
+  other: Int,
+) -> Bool {
+  go_the_same_way(gears, one, other)
+    and angle(gears, earlier, one) == angle(gears, later, other)
+    and separation(design, gears, one, other) < 2 * gears.guide * design.clearance.units
+}
+
+// A clash is real: at some angle of the spool, the guide lays the two passes too close together.
+pub proof fn a_clash_crowds_the_line(design: Design, gears: Gears, earlier: Int, later: Int) {
+  require 0 <= earlier < later, clash(design, gears, earlier, later)
+  claim any one in 0..=gears.guide {
+    any other in 0..=gears.guide { crowd(design, gears, earlier, one, later, other) }
+  }
+
+  apart = distance(gears, earlier, later)
+  passes_meet(gears, earlier, later)
+  moves_steadily(design, gears, 0, apart)
+  prove crowd(design, gears, earlier, apart, later, 0)
+    or crowd(design, gears, earlier, 0, later, apart)
+}
+
+// With no clash, line is never laid too close to other line that goes the same way, out or back.
+// That includes the same pass, a turn later.
+pub proof fn clear_line_is_never_crowded(
+  design: Design,
+  gears: Gears,
+  earlier: Int,
+  one: Int,
+  later: Int,
+  other: Int,
+) {
+  require keeps_clear(design, gears, design.sweeps), 0 <= earlier <= later <= design.sweeps
+  require earlier != later or one != other
+  claim not crowd(design, gears, earlier, one, later, other)
+
+  if crowd(design, gears, earlier, one, later, other) {
+    offsets_differ(gears, earlier, later, one, other)
+    moves_steadily(design, gears, one, other)
+    if earlier == later {
+      is_as_clear(design, gears, 0, 1, (one - other).abs())
+    } else {
+      is_as_clear(design, gears, earlier, later, (one - other).abs())
+    }
   }
 }
 

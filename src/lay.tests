@@ -44,3 +44,19 @@ test "the first clash is the model's" (
   asked = design(Millimeters.units(100 * Int(tenths)), sweeps)
   expect first_clash(asked, gears) == model.first_clash(asked, gears)
 }
+
+test "the closest passes are as far apart as the model's guide lays them" (
+  one: FewTeeth,
+  other: FewTeeth,
+  sweeps: FewSweeps,
+  line: u16,
+  spare: u16,
+) {
+  gears = gears_of(one, other)
+  thickness = Millimeters.units(Int(line) + 1)
+  width = thickness + Millimeters.units(Int(spare) + 1)
+  asked = Design { width, line: thickness, clearance: thickness, sweeps }
+  expect asked.along_spool(gears, fraction.closest_within(gears, sweeps).now.miss)
+    == model.closest_line(asked, gears)[sweeps]
+  expect first_clash(asked, gears) == model.first_clash(asked, gears)
+}

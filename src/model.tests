@@ -1,7 +1,7 @@
 // A slow, plain model for the tests. It turns the gears a tooth at a time, and knows nothing of
 // continued fractions.
 import ./gears { Gears }
-import ./lay { Design }
+import ./lay { Design, Millimeters }
 
 pub type FewTeeth = Int where 1 <= it <= 120
 pub type FewSweeps = Int where 1 <= it <= 40
@@ -52,13 +52,35 @@ pub fn worst_evenness(gears: Gears, sweeps: Int) -> Int {
   worst
 }
 
-pub fn first_clash(design: Design, gears: Gears) -> Int? {
-  there_and_back = 2 * (design.width.units - design.line.units)
-  for sweep in 1..=design.sweeps {
-    if gaps(gears, sweep)[0] * there_and_back < design.clearance.units * gears.guide {
-      return sweep
+// Winds the spool half a tooth at a time, while the guide goes from end to end in equal steps.
+// Returns how close any line has come to other line at the same angle that goes the same way, once
+// each of passes 0 to `design.sweeps` is laid.
+pub fn closest_line(design: Design, gears: Gears) -> List<Millimeters> {
+  var laid = Map<(Int, Bool), List<Int>>(), closest = List<Millimeters>()
+  var angle = 0, step = 0, fewest_steps = Int(gears.guide)
+  for _ in 0..=design.sweeps {
+    for is_outward in [true, false] {
+      loop {
+        edit beside = laid.get_or_insert((angle, is_outward), [])
+        for other in beside { fewest_steps = min(fewest_steps, (step - other).abs()) }
+        if fewest_steps > 0 { beside.push(step) }
+        if step == if is_outward { gears.guide } else { 0 } { break }
+        step += if is_outward { 1 } else { -1 }
+        angle = if angle + 1 == 2 * gears.spool { 0 } else { angle + 1 }
+      }
     }
+
+    closest.push(length_of_steps(design, gears, fewest_steps))
   }
 
-  none
+  closest
+}
+
+// At each end of the guide's steps, the edge of the line touches a flange.
+pub fn length_of_steps(design: Design, gears: Gears, steps: Int) -> Millimeters {
+  Millimeters.units((design.width.units - design.line.units) * steps / gears.guide)
+}
+
+pub fn first_clash(design: Design, gears: Gears) -> Int? {
+  closest_line(design, gears)[1..].find_where(apart => apart < design.clearance).map(at => at + 1)
 }
