@@ -102,17 +102,23 @@ pub fn closest_within(gears: Gears, sweeps: Sweeps) -> Convergent {
   convergent
 }
 
+// Whether this is the first sweep at which the pattern returns exactly, and the turns until then.
+pub spec fn is_first_return(gears: Gears, approach: Approach) -> Bool {
+  approach.sweeps >= 1
+    and position(gears, approach.sweeps) == position(gears, 0)
+    and every sweep in 1..approach.sweeps { position(gears, sweep) != position(gears, 0) }
+    and approach.turns * gears.spool == approach.sweeps * gears.guide
+    and approach.miss == 0
+}
+
 // The exact repeat. Its turns and sweeps are the ratio in lowest terms.
 pub fn repeat(gears: Gears) -> Approach {
-  claim result.sweeps >= 1 and position(gears, result.sweeps) == position(gears, 0)
-  claim every sweep in 1..result.sweeps { position(gears, sweep) != position(gears, 0) }
+  claim is_first_return(gears, result)
 
   // Nor does line land on any other pass before then.
   claim every later in 1..result.sweeps {
     every earlier in 0..later { distance(gears, earlier, later) > 0 }
   }
-
-  claim result.turns * gears.spool == result.sweeps * gears.guide
 
   var convergent = first(gears)
   while convergent.next() is some(next) {

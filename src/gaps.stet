@@ -3,7 +3,7 @@
 part proofs/evenness, proofs/three_distances
 
 import ./fraction { Approach, Convergent, Count }
-import ./gears { Gears, Sweeps, distance, position }
+import ./gears { Gears, Sweeps, distance, position, position_scales, quotients_agree, same_ratio }
 
 // `count` gaps of the same size.
 pub data Gap { teeth: Count, count: Int }

@@ -21,6 +21,29 @@ pub spec fn distance(gears: Gears, first: Int, second: Int) -> Int {
   min(apart, gears.spool - apart)
 }
 
+pub spec fn same_ratio(one: Gears, other: Gears) -> Bool {
+  one.guide * other.spool == other.guide * one.spool
+}
+
+// Gears that make the same ratio lay each pass at the same share of a turn.
+pub proof fn position_scales(one: Gears, other: Gears, pass: Int) {
+  require same_ratio(one, other), pass >= 0
+  claim position(one, pass) * other.spool == position(other, pass) * one.spool
+
+  quotients_agree(pass * one.guide, one.spool, pass * other.guide, other.spool)
+}
+
+// Equal fractions round down to the same number.
+pub proof fn quotients_agree(top: Int, bottom: Int, other_top: Int, other_bottom: Int) {
+  require top >= 0, other_top >= 0, bottom >= 1, other_bottom >= 1
+  require top * other_bottom == other_top * bottom
+  claim top / bottom == other_top / other_bottom
+
+  rest = other_top - top / bottom * other_bottom
+  prove rest * bottom == top % bottom * other_bottom
+  prove 0 <= rest < other_bottom
+}
+
 pub Gears is Shown {
   fn text(self) -> Text { "{@guide}:{@spool}" }
 }

@@ -123,15 +123,18 @@ pub proof fn clear_line_is_never_crowded(
   }
 }
 
+pub spec fn is_first_clash(design: Design, gears: Gears, found: Sweeps?) -> Bool {
+  sweep = found else return keeps_clear(design, gears, design.sweeps)
+  sweep <= design.sweeps
+    and clash(design, gears, 0, sweep)
+    and keeps_clear(design, gears, sweep - 1)
+}
+
 // The first of the design's sweeps that lands too close to an earlier pass, which rejects the
 // ratio. Only a convergent can be the first, since no other sweep narrows the narrowest gap.
 pub fn first_clash(design: Design, gears: Gears) -> Sweeps? {
   claim (result is none) == keeps_clear(design, gears, design.sweeps)
-  claim if result is some(sweep) {
-    sweep <= design.sweeps
-      and clash(design, gears, 0, sweep)
-      and keeps_clear(design, gears, sweep - 1)
-  }
+  claim is_first_clash(design, gears, result)
 
   // Whatever the clearance, short of none at all, an accepted ratio never lays line on itself.
   claim if result is none and design.clearance > 0 {

@@ -1,8 +1,10 @@
 // Ranks every ratio that the available gears can make.
-import ./fraction { Approach }
+part proofs/same_ratio
+
+import ./fraction { Approach, is_first_return }
 import ./gaps { Percent }
-import ./gears { Gears, Sweeps, Teeth }
-import ./lay { Design, keeps_clear }
+import ./gears { Gears, Sweeps, Teeth, distance, position, position_scales, same_ratio }
+import ./lay { Design, clash, is_first_clash, keeps_clear }
 
 pub type Top = Int where it >= 1, "has to be at least 1"
 
@@ -10,8 +12,12 @@ pub data Choice { gears: Gears, clash: Sweeps?, evenness: Percent, repeat: Appro
 
 pub data Ranking { pairs: Int, accepted_pairs: Int, best: List<Choice> }
 
-spec fn is_judged_fairly(design: Design, choice: Choice) -> Bool {
+// Whether all that the choice says of its gears is true.
+pub spec fn is_judged_fairly(design: Design, choice: Choice) -> Bool {
   (choice.clash is none) == keeps_clear(design, choice.gears, design.sweeps)
+    and is_first_clash(design, choice.gears, choice.clash)
+    and choice.evenness.units == gaps.lowest_evenness(choice.gears, design.sweeps)
+    and is_first_return(choice.gears, choice.repeat)
 }
 
 spec fn has_accepted_first(choices: [Choice]) -> Bool {

@@ -106,3 +106,56 @@ proof fn lowest_stays(convergent: Convergent, sweeps: Int) {
     no_less_even(convergent, sweeps)
   }
 }
+
+// Gears that make the same ratio leave the same gaps, as shares of a turn.
+pub proof fn lowest_evenness_scales(one: Gears, other: Gears, sweeps: Int) {
+  require same_ratio(one, other), sweeps >= 1
+  claim lowest_evenness(one, sweeps) == lowest_evenness(other, sweeps)
+
+  extremes_scale(one, other, sweeps, sweeps)
+  share_scales(
+    narrowest(one, sweeps),
+    widest(one, sweeps),
+    one.spool,
+    narrowest(other, sweeps),
+    widest(other, sweeps),
+    other.spool,
+  )
+  if sweeps > 1 { lowest_evenness_scales(one, other, sweeps - 1) }
+}
+
+proof fn share_scales(
+  part: Int,
+  whole: Int,
+  turn: Int,
+  new_part: Int,
+  new_whole: Int,
+  new_turn: Int,
+) {
+  require part >= 0, new_part >= 0, whole >= 1, new_whole >= 1, turn >= 1, new_turn >= 1
+  require part * new_turn == new_part * turn, whole * new_turn == new_whole * turn
+  claim 1000 * part / whole == 1000 * new_part / new_whole
+
+  prove part * new_whole == new_part * whole
+
+  quotients_agree(1000 * part, whole, 1000 * new_part, new_whole)
+}
+
+proof fn extremes_scale(one: Gears, other: Gears, sweeps: Int, last: Int) {
+  require same_ratio(one, other), 0 <= last <= sweeps
+  claim extremes(one, sweeps, last).0 * other.spool == extremes(other, sweeps, last).0 * one.spool
+  claim extremes(one, sweeps, last).1 * other.spool == extremes(other, sweeps, last).1 * one.spool
+
+  gap_scales(one, other, sweeps, last)
+  if last > 0 { extremes_scale(one, other, sweeps, last - 1) }
+}
+
+proof fn gap_scales(one: Gears, other: Gears, sweeps: Int, pass: Int) {
+  require same_ratio(one, other), sweeps >= 0, pass >= 0
+  claim gap_after(one, sweeps, pass) * other.spool == gap_after(other, sweeps, pass) * one.spool
+
+  position_scales(one, other, pass)
+  position_scales(one, other, sweeps)
+  prove ahead(one, pass, sweeps) * other.spool == ahead(other, pass, sweeps) * one.spool
+  if sweeps > 0 { gap_scales(one, other, sweeps - 1, pass) }
+}
