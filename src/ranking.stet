@@ -1,5 +1,5 @@
 // Ranks every ratio that the available gears can make.
-part proofs/same_ratio
+part proofs/same_ratio, proofs/shortlist
 
 import ./fraction { Approach, is_first_return }
 import ./gaps { Percent }
@@ -26,15 +26,73 @@ spec fn has_accepted_first(choices: [Choice]) -> Bool {
   }
 }
 
+// The order that README.md gives.
+pub spec fn beats(one: Choice, other: Choice) -> Bool {
+  if one.clash != other.clash {
+    return match (one.clash, other.clash) {
+      (some(sweep), some(other_sweep)) => sweep > other_sweep
+      else => one.clash is none
+    }
+  }
+
+  if one.evenness != other.evenness { return one.evenness > other.evenness }
+  if one.repeat.sweeps != other.repeat.sweeps { return one.repeat.sweeps > other.repeat.sweeps }
+  one.repeat.turns < other.repeat.turns
+}
+
+spec fn is_in_order(choices: [Choice]) -> Bool {
+  every later in 0..choices.size {
+    every earlier in 0..later { beats(choices[earlier], choices[later]) }
+  }
+}
+
+pub spec fn can_make(counts: [Teeth], gears: Gears) -> Bool {
+  counts.has(gears.guide) and counts.has(gears.spool)
+}
+
 // The `top` best ratios from these tooth counts, none of which should be given twice.
 pub fn rank(design: Design, counts: [Teeth], top: Top) -> Ranking {
-  claim every choice in result.best { is_judged_fairly(design, choice) }
+  claim every choice in result.best {
+    can_make(counts, choice.gears) and is_judged_fairly(design, choice)
+  }
+
+  claim result.best.size <= top and is_in_order(result.best)
   claim has_accepted_first(result.best)
   claim if result.pick() is some(gears) { keeps_clear(design, gears, design.sweeps) }
 
+  // Every ratio is listed with its smallest gears, unless the list is full of better ones.
+  claim every gears: Gears {
+    if can_make(counts, gears) {
+      any choice in result.best {
+        same_ratio(choice.gears, gears) and choice.gears.guide <= gears.guide
+      } or (result.best.size == top and beats(result.best[top - 1], judge(design, gears)))
+    }
+  }
+
   var best = List<Choice>(), pairs = 0, accepted_pairs = 0
-  for guide in counts {
-    for spool in counts {
+  for guide_at, guide in counts {
+    invariant every choice in best {
+      can_make(counts, choice.gears) and is_judged_fairly(design, choice)
+    }
+
+    invariant every gears: Gears {
+      if counts[..guide_at].has(gears.guide) and counts.has(gears.spool) {
+        is_accounted_for(best, top, judge(design, gears))
+      }
+    }
+
+    for spool_at, spool in counts {
+      invariant every choice in best {
+        can_make(counts, choice.gears) and is_judged_fairly(design, choice)
+      }
+
+      invariant every gears: Gears {
+        if (counts[..guide_at].has(gears.guide) and counts.has(gears.spool))
+            or (gears.guide == guide and counts[..spool_at].has(gears.spool)) {
+          is_accounted_for(best, top, judge(design, gears))
+        }
+      }
+
       if spool > guide { continue }
       choice = judge(design, Gears { guide, spool })
       pairs += 1
@@ -42,10 +100,14 @@ pub fn rank(design: Design, counts: [Teeth], top: Top) -> Ranking {
       best.push(choice)
 
       // There can be millions of pairs, so don't hold on to those that are out of the running.
-      if best.size / 2 >= top { keep_best(edit best, top) }
+      if best.size / 2 >= top {
+        proof fair_repeats_show_ties(design, best)
+        keep_best(edit best, top)
+      }
     }
   }
 
+  proof fair_repeats_show_ties(design, best)
   keep_best(edit best, top)
   Ranking { pairs, accepted_pairs, best }
 }
@@ -58,6 +120,8 @@ pub fn Ranking.pick(self) -> Gears? {
 
 fn judge(design: Design, gears: Gears) -> Choice {
   claim result.gears == gears and is_judged_fairly(design, result)
+  claim never panics
+  claim terminates
 
   Choice {
     gears,
@@ -70,11 +134,30 @@ fn judge(design: Design, gears: Gears) -> Choice {
 // Pairs that make the same ratio differ only in the last part of their rank, so they end up side
 // by side, and the smallest is kept.
 fn keep_best(edit choices: List<Choice>, top: Top) {
+  proved require repeats_show_ties(choices)
   claim every choice in choices { (old choices).has(choice) }
-  claim has_accepted_first(choices)
+  claim choices.size <= top and is_in_order(choices)
+  claim every rival: Choice {
+    if is_accounted_for(old choices, top, rival) { is_accounted_for(choices, top, rival) }
+  }
 
+  spec before = choices
   choices.sort_by(choice => choice.rank())
+  prove is_sorted(choices)
+  proof dedup_keeps_the_smallest(choices)
   choices.dedup_by(choice => choice.repeat)
+  prove every dropped in before {
+    any choice in choices { covers(choice, dropped) }
+  }
+
+  prove every rival: Choice {
+    if is_accounted_for(before, top, rival) {
+      is_accounted_for(choices[..min(top, choices.size)], top, rival)
+    }
+  } by {
+    stays_accounted_for(before, choices, top, rival)
+  }
+
   choices.truncate(top)
 }
 
