@@ -14,6 +14,8 @@ pub data Ranking { pairs: Int, accepted_pairs: Int, best: List<Choice> }
 
 // Whether all that the choice says of its gears is true.
 pub spec fn is_judged_fairly(design: Design, choice: Choice) -> Bool {
+  opaque
+
   (choice.clash is none) == keeps_clear(design, choice.gears, design.sweeps)
     and is_first_clash(design, choice.gears, choice.clash)
     and choice.evenness.units == gaps.lowest_evenness(choice.gears, design.sweeps)
@@ -50,6 +52,26 @@ pub spec fn can_make(counts: [Teeth], gears: Gears) -> Bool {
   counts.has(gears.guide) and counts.has(gears.spool)
 }
 
+spec fn accepts(design: Design, guide: Teeth, spool: Teeth) -> Bool {
+  spool <= guide and keeps_clear(design, Gears { guide, spool }, design.sweeps)
+}
+
+pub spec fn rejects_all(design: Design, counts: [Teeth]) -> Bool {
+  every gears: Gears {
+    if can_make(counts, gears) { not keeps_clear(design, gears, design.sweeps) }
+  }
+}
+
+// Whether the pick can be made and keeps the clearance, and no ratio that does is more even. This
+// doesn't depend on `beats`.
+pub spec fn is_best(design: Design, counts: [Teeth], pick: Gears) -> Bool {
+  can_make(counts, pick) and keeps_clear(design, pick, design.sweeps) and every rival: Gears {
+    if can_make(counts, rival) and keeps_clear(design, rival, design.sweeps) {
+      gaps.lowest_evenness(rival, design.sweeps) <= gaps.lowest_evenness(pick, design.sweeps)
+    }
+  }
+}
+
 // The `top` best ratios from these tooth counts, none of which should be given twice.
 pub fn rank(design: Design, counts: [Teeth], top: Top) -> Ranking {
   claim every choice in result.best {
@@ -58,7 +80,11 @@ pub fn rank(design: Design, counts: [Teeth], top: Top) -> Ranking {
 
   claim result.best.size <= top and is_in_order(result.best)
   claim has_accepted_first(result.best)
-  claim if result.pick() is some(gears) { keeps_clear(design, gears, design.sweeps) }
+  claim every later in 0..result.best.size {
+    every earlier in 0..later {
+      not same_ratio(result.best[earlier].gears, result.best[later].gears)
+    }
+  }
 
   // Every ratio is listed with its smallest gears, unless the list is full of better ones.
   claim every gears: Gears {
@@ -69,8 +95,20 @@ pub fn rank(design: Design, counts: [Teeth], top: Top) -> Ranking {
     }
   }
 
+  claim if result.pick() is some(pick) {
+    pick == result.best[0].gears and is_best(design, counts, pick)
+  }
+
+  claim (result.pick() is none) == rejects_all(design, counts)
+  claim result.pairs == counts.sum(guide => counts.count(spool => spool <= guide))
+  claim result.accepted_pairs
+    == counts.sum(guide => counts.count(spool => accepts(design, guide, spool)))
+
   var best = List<Choice>(), pairs = 0, accepted_pairs = 0
   for guide_at, guide in counts {
+    invariant pairs == counts[..guide_at].sum(larger => counts.count(smaller => smaller <= larger))
+    invariant accepted_pairs
+      == counts[..guide_at].sum(larger => counts.count(smaller => accepts(design, larger, smaller)))
     invariant every choice in best {
       can_make(counts, choice.gears) and is_judged_fairly(design, choice)
     }
@@ -81,7 +119,12 @@ pub fn rank(design: Design, counts: [Teeth], top: Top) -> Ranking {
       }
     }
 
+    spec earlier_pairs = pairs
+    spec earlier_accepted = accepted_pairs
     for spool_at, spool in counts {
+      invariant pairs == earlier_pairs + counts[..spool_at].count(smaller => smaller <= guide)
+      invariant accepted_pairs
+        == earlier_accepted + counts[..spool_at].count(smaller => accepts(design, guide, smaller))
       invariant every choice in best {
         can_make(counts, choice.gears) and is_judged_fairly(design, choice)
       }
@@ -109,6 +152,13 @@ pub fn rank(design: Design, counts: [Teeth], top: Top) -> Ranking {
 
   proof fair_repeats_show_ties(design, best)
   keep_best(edit best, top)
+  proof no_ratio_twice(design, best)
+  prove every gears: Gears {
+    if can_make(counts, gears) { has_its_due(design, best, top, judge(design, gears)) }
+  } by {
+    gets_its_due(design, best, top, judge(design, gears))
+  }
+
   Ranking { pairs, accepted_pairs, best }
 }
 

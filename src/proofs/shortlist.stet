@@ -82,3 +82,39 @@ proof fn stays_accounted_for(before: [Choice], kept: [Choice], top: Int, rival: 
     prove any choice in kept { covers(choice, rival) }
   }
 }
+
+proof fn no_ratio_twice(design: Design, best: [Choice]) {
+  require is_in_order(best), every choice in best { is_judged_fairly(design, choice) }
+  claim every later in 0..best.size {
+    every earlier in 0..later { not same_ratio(best[earlier].gears, best[later].gears) }
+  } by {
+    only_a_ratio_ties(design, best[earlier], best[later])
+  }
+}
+
+// What the final list owes to each pair of gears.
+spec fn has_its_due(design: Design, best: [Choice], top: Int, rival: Choice) -> Bool {
+  best.size >= 1
+    and (any choice in best {
+      same_ratio(choice.gears, rival.gears) and choice.gears.guide <= rival.gears.guide
+    } or (best.size == top and beats(best[top - 1], rival)))
+    and if keeps_clear(design, rival.gears, design.sweeps) {
+      best[0].clash is none
+        and gaps.lowest_evenness(rival.gears, design.sweeps)
+          <= gaps.lowest_evenness(best[0].gears, design.sweeps)
+    }
+}
+
+proof fn gets_its_due(design: Design, best: [Choice], top: Int, rival: Choice) {
+  require is_in_order(best),
+    best.size <= top,
+    every choice in best { is_judged_fairly(design, choice) }
+  require is_judged_fairly(design, rival), is_accounted_for(best, top, rival)
+  claim has_its_due(design, best, top, rival)
+
+  prove best.size >= 1 and not beats(rival, best[0])
+
+  if best.first_where(choice => covers(choice, rival)) is some(choice) {
+    only_a_ratio_ties(design, choice, rival)
+  }
+}
