@@ -48,7 +48,7 @@ spec fn extremes(gears: Gears, sweeps: Int, last: Int) -> (Int, Int) {
 }
 
 pub spec fn narrowest(gears: Gears, sweeps: Int) -> Int {
-  claim sweeps < 0 or result >= 0
+  claim sweeps < 0 or 0 <= result <= gears.spool
 
   extremes(gears, sweeps, sweeps).0
 }
@@ -96,6 +96,13 @@ pub fn after(gears: Gears, sweeps: Sweeps) -> List<Gap> {
     Gap { teeth: far.miss, count: passes - far.sweeps },
     Gap { teeth: near.miss + far.miss, count: near.sweeps + far.sweeps - passes },
   )
+}
+
+// The distance between the two closest of passes 0 to `sweeps`.
+pub fn closest_passes(gears: Gears, sweeps: Sweeps) -> Count {
+  claim result == narrowest(gears, sweeps)
+
+  after(gears, sweeps)[0].teeth
 }
 
 // Pass 0 has the closest pass on one side, and this is its neighbor on the other. That neighbor

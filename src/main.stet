@@ -35,6 +35,16 @@ table Exit    | code: u8 {
 data Answer { text: Text, exit: Exit }
 
 fn choose(design: Design, teeth: ToothCounts, top: Top) -> Answer {
+  claim result.exit.code == if ranking.rejects_all(design, teeth.counts) { 1 } else { 0 }
+  claim if ranking.rejects_all(design, teeth.counts) {
+    result.text.ends_with(report.no_pick)
+  } else {
+    any pick: Gears {
+      ranking.is_best(design, teeth.counts, pick)
+        and result.text.ends_with(report.recommendation(design, pick))
+    }
+  }
+
   ranked = ranking.rank(design, teeth.counts, top)
   choices = report.choices(design, ranked)
   pick = ranked.pick() else return Answer { text: "{choices}\n{report.no_pick}", exit: :rejected }
@@ -42,6 +52,8 @@ fn choose(design: Design, teeth: ToothCounts, top: Top) -> Answer {
 }
 
 fn examine(design: Design, gears: Gears) -> Answer {
+  claim result.exit.code == if lay.keeps_clear(design, gears, design.sweeps) { 0 } else { 1 }
+
   exit: Exit = if lay.first_clash(design, gears) is none { :accepted } else { :rejected }
   Answer { text: report.details(design, gears), exit }
 }

@@ -3,8 +3,8 @@
 import unicode
 import ./fraction { Count }
 import ./gaps
-import ./gears { Gears, Sweeps }
-import ./lay { Design }
+import ./gears { Gears, Sweeps, distance, position }
+import ./lay { Design, is_first_clash, keeps_clear }
 import ./ranking { Choice, Ranking }
 
 pub fn heading(design: Design) -> Text {
@@ -24,7 +24,13 @@ pub fn choices(design: Design, ranking: Ranking) -> Text {
 }
 
 fn choice_row(design: Design, place: Int, choice: Choice) -> List<Text> {
-  closest = fraction.closest_within(choice.gears, design.sweeps).now.miss
+  spec real_closest = gaps.narrowest(choice.gears, design.sweeps)
+  claim result.size == 8 and result[4] == "{design.along_spool(choice.gears, real_closest)} mm"
+  claim if ranking.is_judged_fairly(design, choice) {
+    (result[6] == "accepted") == keeps_clear(design, choice.gears, design.sweeps)
+  }
+
+  closest = gaps.closest_passes(choice.gears, design.sweeps)
   [
     "{place}",
     "{choice.gears}",
@@ -53,7 +59,12 @@ fn short(length: lay.Length) -> Text { length.text().without_trailing_zeros() }
 
 type Turns = Decimal(3)
 
-fn turns_per_sweep(gears: Gears) -> Turns { Turns(gears.guide).div(gears.spool, :half_up) }
+fn turns_per_sweep(gears: Gears) -> Turns {
+  // It's the nearest thousandth, and the higher one if two are as near.
+  claim -gears.spool < 2 * (result.units * gears.spool - 1000 * gears.guide) <= gears.spool
+
+  Turns(gears.guide).div(gears.spool, :half_up)
+}
 
 fn expansion(gears: Gears) -> Text {
   terms = fraction.terms(gears).map(term => "{term}")
@@ -66,11 +77,28 @@ fn summary(design: Design, gears: Gears) -> Text {
 }
 
 fn verdict(design: Design, gears: Gears) -> Text {
+  claim if keeps_clear(design, gears, design.sweeps) {
+    spec least = design.along_spool(gears, gaps.narrowest(gears, design.sweeps))
+    result == "Accepted: the closest passes are {least} mm apart."
+  }
+
+  claim every first: Sweeps {
+    if is_first_clash(design, gears, first) {
+      spec miss = design.along_spool(gears, distance(gears, 0, first))
+      result
+        == if position(gears, first) == position(gears, 0) {
+          "Rejected: sweep {first} lands exactly on the first pass."
+        } else {
+          "Rejected: sweep {first} lands {miss} mm from the first pass."
+        }
+    }
+  }
+
   clash = lay.first_clash(design, gears)
-  closest = fraction.closest_within(gears, clash else design.sweeps).now
-  apart = design.along_spool(gears, closest.miss)
+  closest = gaps.closest_passes(gears, clash else design.sweeps)
+  apart = design.along_spool(gears, closest)
   sweep = clash else return "Accepted: the closest passes are {apart} mm apart."
-  if closest.miss == 0 {
+  if closest == 0 {
     return "Rejected: sweep {sweep} lands exactly on the first pass."
   }
 

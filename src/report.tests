@@ -3,6 +3,28 @@ import ./model { FewSweeps, FewTeeth, gears_of }
 expect expansion(Gears { guide: 60, spool: 20 }) == "[3]"
 expect expansion(Gears { guide: 415, spool: 93 }) == "[4; 2, 6, 7]"
 expect turns_per_sweep(Gears { guide: 5, spool: 3 }) == 1.667
+expect turns_per_sweep(Gears { guide: 17, spool: 16 }) == 1.063  // It's 1.0625.
+
+const golden = Gears { guide: 55, spool: 21 }
+
+// Sweep 3 misses the start by 2.4 mm, and sweep 8 by 0.8 mm.
+const roomy = Design { width: 22.25, line: 0.25, clearance: 3, sweeps: 10 }
+
+test "a rejection gives the distance at the sweep that it names" {
+  expect verdict(roomy, golden) == "Rejected: sweep 3 lands 2.400 mm from the first pass."
+}
+
+test "a miss that rounds down to nothing isn't called exact" {
+  design = Design { width: 20, line: 0.2, clearance: 0.2, sweeps: 10 }
+  expect verdict(design, Gears { guide: 100_001, spool: 100_000 })
+    == "Rejected: sweep 1 lands 0.000 mm from the first pass."
+}
+
+test "a rejected ratio's closest passes are those of all the chosen sweeps" {
+  choice = ranking.rank(roomy, [21, 55], 1).best[0]
+  expect choice_row(roomy, 1, choice)[..7]
+    == ["1", "55:21", "2.619", "33.3%", "0.800 mm", "21", "rejected at sweep 3"]
+}
 
 fn number(text: Str) -> Int { text.to_int() else panic("expected a number") }
 
