@@ -1,5 +1,9 @@
 // These tests run the real main on a simulated machine.
 import server/scenarios { CommandResult, run_command }
+import ./gears { Teeth }
+import ./lay { Millimeters }
+import ./model { FewSweeps, FewTeeth, SmallGear, SmallTop, gears_of }
+import ./model_report
 
 fn with_tool(scene: fn()) { scenarios.run(main, autostart: false, scene) }
 
@@ -144,4 +148,71 @@ test "the gears have to be given in one way" with scenarios {
       "--teeth has to list tooth counts from 1 to 1000000, or rising ranges of them, as in 12-20,34,55"
     )
   })
+}
+
+// Lengths are in hundredths of a millimeter. What's none is left off the command line.
+data Asked { line: u8, spare: u16, clearance: u8?, sweeps: FewSweeps? }
+
+fn Asked.design(self) -> Design {
+  line = Millimeters.units(10 * Int(@line) + 1)
+  Design {
+    width: line + Millimeters.units(10 * Int(@spare) + 1),
+    line,
+    clearance: if @clearance is some(given) { Millimeters.units(10 * Int(given)) } else { line },
+    sweeps: @sweeps else 10,
+  }
+}
+
+fn Asked.options(self) -> Text {
+  design = @design()
+  var text = "--width {design.width} --line {design.line}"
+  if @clearance is not none { text.add(" --clearance {design.clearance}") }
+  if @sweeps is not none { text.add(" --sweeps {design.sweeps}") }
+  text
+}
+
+fn expect_report_of_pair(asked: Asked, gears: Gears) {
+  expect run_command("{asked.options()} --gears {gears.guide}:{gears.spool}") == CommandResult {
+    exit_code: if model.first_clash(asked.design(), gears) is none { 0 } else { 1 },
+    stdout: model_report.of_pair(asked.design(), gears),
+  }
+}
+
+fn expect_report_of_counts(asked: Asked, given: [Teeth], top: SmallTop?) {
+  counts = Set.of(given).keys()
+  teeth = given.map(count => "{count}").join(",")
+  top_option = top.map(rows => " --top {rows}") else ""
+  expect run_command("{asked.options()} --teeth {teeth}{top_option}") == CommandResult {
+    exit_code: if model.accepted_pairs(asked.design(), counts) > 0 { 0 } else { 1 },
+    stdout: model_report.of_counts(asked.design(), counts, top else 10),
+  }
+}
+
+test "a pair's whole report is the model's" (asked: Asked, one: FewTeeth, other: FewTeeth)
+    with scenarios {
+  with_tool(() => expect_report_of_pair(asked, gears_of(one, other)))
+}
+
+test "a ranking's whole report is the model's" (
+  asked: Asked,
+  first: SmallGear,
+  rest: List<SmallGear>,
+  top: SmallTop?,
+) with scenarios {
+  given = ([first] + rest.first_items(7)).map(count => Teeth(count))
+  with_tool(() => expect_report_of_counts(asked, given, top))
+}
+
+test "the table of gaps mentions later sweeps only if there are some" with scenarios {
+  sweeps = each(4, 5, 6)
+  with_tool(() => {
+    stdout = run("--gears 8:5 --sweeps {sweeps}").stdout
+    expect stdout.contains("Every later sweep") == (sweeps == 6)
+  })
+}
+
+test "ten ratios are listed unless --top is given, with the rejected ones last" with scenarios {
+  // These gears make 11 ratios, of which 6 keep a clearance of 0.9 mm.
+  asked = Asked { line: 25, spare: 2200, clearance: 90, sweeps: none }
+  with_tool(() => expect_report_of_counts(asked, [13, 17, 21, 34, 55], none))
 }

@@ -1,10 +1,12 @@
 // A slow, plain model for the tests. It turns the gears a tooth at a time, and knows nothing of
 // continued fractions.
-import ./gears { Gears }
+import ./gears { Gears, Teeth }
 import ./lay { Design, Millimeters }
 
 pub type FewTeeth = Int where 1 <= it <= 120
 pub type FewSweeps = Int where 1 <= it <= 40
+pub type SmallGear = Int where 1 <= it <= 30
+pub type SmallTop = Int where 1 <= it <= 12
 
 pub fn gears_of(one: FewTeeth, other: FewTeeth) -> Gears {
   Gears { guide: max(one, other), spool: min(one, other) }
@@ -22,6 +24,10 @@ pub fn landings(gears: Gears, sweeps: Int) -> List<Int> {
   }
 
   found
+}
+
+pub fn repeat(gears: Gears) -> Int {
+  1 + (landings(gears, gears.spool)[1..].find(0) else panic("a ratio repeats"))
 }
 
 // The whole number of turns that the spool is nearest to after this many sweeps.
@@ -83,4 +89,27 @@ pub fn length_of_steps(design: Design, gears: Gears, steps: Int) -> Millimeters 
 
 pub fn first_clash(design: Design, gears: Gears) -> Int? {
   closest_line(design, gears)[1..].find_where(apart => apart < design.clearance).map(at => at + 1)
+}
+
+// Ranks as README.md says, with every ratio in memory at once.
+pub fn ranking(design: Design, counts: [Teeth]) -> List<Gears> {
+  var ratios = List<Gears>()
+  for guide in counts.sorted() {
+    for spool in counts.filter(spool => spool <= guide) {
+      if ratios.any(seen => seen.guide * spool == seen.spool * guide) { continue }
+      ratios.push(Gears { guide, spool })
+    }
+  }
+
+  ratios.sorted_by(gears => {
+    lasts = first_clash(design, gears) else (design.sweeps + 1)
+    evenness = worst_evenness(gears, design.sweeps)
+    (-lasts, -evenness, -repeat(gears), F64(gears.guide) / F64(gears.spool))
+  })
+}
+
+pub fn accepted_pairs(design: Design, counts: [Teeth]) -> Int {
+  counts.sum(guide => counts.count(spool => {
+    spool <= guide and first_clash(design, Gears { guide, spool }) is none
+  }))
 }

@@ -1,7 +1,4 @@
-import ./model { FewSweeps }
-
-type SmallGear = Int where 1 <= it <= 30
-type SmallTop = Int where 1 <= it <= 12
+import ./model { FewSweeps, SmallGear, SmallTop }
 
 fn design(clearance: lay.Length, sweeps: Sweeps) -> Design {
   Design { width: 22.25, line: 0.25, clearance, sweeps }
@@ -23,24 +20,6 @@ test "a ratio is listed once, with its smallest gears" {
   expect ranking.pairs == 6 and ranking.accepted_pairs == 0
 }
 
-// Ranks as README.md says, from the model's answers, with every ratio in memory at once.
-fn plain_ranking(asked: Design, counts: [Teeth]) -> List<Gears> {
-  var ratios = List<Gears>()
-  for guide in counts.sorted() {
-    for spool in counts.filter(spool => spool <= guide) {
-      if ratios.any(seen => seen.guide * spool == seen.spool * guide) { continue }
-      ratios.push(Gears { guide, spool })
-    }
-  }
-
-  ratios.sorted_by(gears => {
-    lasts = model.first_clash(asked, gears) else (asked.sweeps + 1)
-    repeat = model.landings(gears, gears.spool)[1..].find(0) else panic("a ratio repeats")
-    evenness = model.worst_evenness(gears, asked.sweeps)
-    (-lasts, -evenness, -repeat, F64(gears.guide) / F64(gears.spool))
-  })
-}
-
 test "the ranking is the model's" (
   given: List<SmallGear>,
   sweeps: FewSweeps,
@@ -50,11 +29,9 @@ test "the ranking is the model's" (
   counts = Set.of(given.first_items(8).map(count => Teeth(count))).keys()
   asked = design(lay.Millimeters.units(10 * Int(hundredths)), sweeps)
   ranking = rank(asked, counts, top)
-  expect ranking.best.map(choice => choice.gears) == plain_ranking(asked, counts).first_items(top)
+  expect ranking.best.map(choice => choice.gears) == model.ranking(asked, counts).first_items(top)
   expect ranking.pairs == counts.size * (counts.size + 1) / 2
-  expect ranking.accepted_pairs == counts.sum(guide => counts.count(spool => {
-    spool <= guide and model.first_clash(asked, Gears { guide, spool }) is none
-  }))
+  expect ranking.accepted_pairs == model.accepted_pairs(asked, counts)
 }
 
 test "dropping choices along the way loses none of the best" {
@@ -62,5 +39,5 @@ test "dropping choices along the way loses none of the best" {
   asked = design(0.9, 8)
   top = each(1, 7, 1000)
   expect rank(asked, counts, top).best.map(choice => choice.gears)
-    == plain_ranking(asked, counts).first_items(top)
+    == model.ranking(asked, counts).first_items(top)
 }

@@ -1,0 +1,131 @@
+// What the command should print, worked out from the model alone.
+import unicode
+import ./gears { Gears, Teeth }
+import ./lay { Design }
+import ./model
+
+pub fn of_pair(design: Design, gears: Gears) -> Text { heading(design) + details(design, gears) }
+
+pub fn of_counts(design: Design, counts: [Teeth], top: Int) -> Text {
+  ratios = model.ranking(design, counts)
+  var rows: List<List<Text>> = [
+    ["rank", "gears", "turns", "evenness", "closest", "repeat", "verdict", "continued fraction"],
+  ]
+  for at, gears in ratios.first_items(top) {
+    rows.push([
+      "{at + 1}",
+      "{gears.guide}:{gears.spool}",
+      turns(gears),
+      percent(model.worst_evenness(gears, design.sweeps)),
+      "{model.closest_line(design, gears)[design.sweeps]} mm",
+      "{model.repeat(gears)}",
+      model.first_clash(design, gears).map(sweep => "rejected at sweep {sweep}") else "accepted",
+      expansion(gears),
+    ])
+  }
+
+  accepted = model.accepted_pairs(design, counts)
+  pairs = counts.size * (counts.size + 1) / 2
+  ending = if accepted == 0 {
+    "No ratio keeps the clearance. Try fewer sweeps, less clearance or other gears.\n"
+  } else {
+    "The best choice is {ratios[0].guide}:{ratios[0].spool}.\n" + details(design, ratios[0])
+  }
+
+  heading(design)
+    + "Accepted {accepted} of {pairs} {if pairs == 1 { "gear pair" } else { "gear pairs" }}. "
+    + "Each ratio is listed once, with its smallest gears:\n"
+    + unicode.format_table(rows, [:right, :right, :right, :right, :right, :right])
+    + "\n{ending}"
+}
+
+fn heading(design: Design) -> Text {
+  [width, line, clearance] = [design.width, design.line, design.clearance].map(
+    length => F64(length.units) / 1000.0
+  ) else panic("there are three lengths")
+  "Spool {width} mm wide, line {line} mm thick, clearance {clearance} mm, "
+    + "{design.sweeps} {if design.sweeps == 1 { "sweep" } else { "sweeps" }}\n\n"
+}
+
+fn details(design: Design, gears: Gears) -> Text {
+  "Gears {gears.guide}:{gears.spool} make {turns(gears)} turns a sweep, or {expansion(gears)}.\n"
+    + "{verdict(design, gears)}\n\n{repeats(design, gears)}\n{layers(design, gears)}"
+}
+
+fn turns(gears: Gears) -> Text {
+  thousandths = (10_000 * gears.guide / gears.spool + 5) / 10
+  "{thousandths / 1000}.{(thousandths % 1000).zero_pad(3)}"
+}
+
+fn percent(thousandths: Int) -> Text { "{thousandths / 10}.{thousandths % 10}%" }
+
+// Each term is how many squares can be cut from what's left of a guide by spool rectangle.
+fn expansion(gears: Gears) -> Text {
+  var long = Int(gears.guide), short = Int(gears.spool), text = "[", separator = "; "
+  loop {
+    var squares = 0
+    while long >= short { (long, squares) = (long - short, squares + 1) }
+    if long == 0 { return "{text}{squares}]" }
+    text.add("{squares}{separator}")
+    separator = ", "
+    (long, short) = (short, long)
+  }
+}
+
+fn verdict(design: Design, gears: Gears) -> Text {
+  closest = model.closest_line(design, gears)
+  sweep = model.first_clash(design, gears)
+    else return "Accepted: the closest passes are {closest[design.sweeps]} mm apart."
+  place = if sweep == model.repeat(gears) { "exactly on" } else { "{closest[sweep]} mm from" }
+  "Rejected: sweep {sweep} lands {place} the first pass."
+}
+
+// The model's guide takes a step for each half tooth.
+fn share(design: Design, gears: Gears, teeth: Int) -> Text {
+  "{teeth}/{gears.spool} ({model.length_of_steps(design, gears, 2 * teeth)} mm)"
+}
+
+fn repeats(design: Design, gears: Gears) -> Text {
+  var rows: List<List<Text>> = [["sweep", "turns", "misses the start by"]]
+  var closest = Int(gears.spool)
+  for sweep, tooth in model.landings(gears, model.repeat(gears)) {
+    miss = min(tooth, gears.spool - tooth)
+    if sweep == 0 or miss >= closest { continue }
+    closest = miss
+    rows.push([
+      "{sweep}",
+      "{model.nearest_turns(gears, sweep)}",
+      if miss == 0 { "nothing: the pattern repeats exactly" } else { share(design, gears, miss) },
+    ])
+  }
+
+  "Repeats, in fractions of a turn (and along the spool):\n"
+    + unicode.format_table(rows, [:right, :right])
+}
+
+fn layers(design: Design, gears: Gears) -> Text {
+  var rows: List<List<Text>> = [["sweep", "lands at", "evenness", "gaps"]], footer = ""
+  for sweep in 1..=design.sweeps {
+    if model.gaps(gears, sweep - 1)[0] == 0 {
+      footer = "Every later sweep lands on an earlier pass too.\n"
+      break
+    }
+
+    sizes = model.gaps(gears, sweep)
+    var terms = List<Text>()
+    for run in sizes.chunks_by(size => size) {
+      terms.push("{run.size} x {share(design, gears, run[0])}")
+    }
+
+    rows.push([
+      "{sweep}",
+      "{model.landings(gears, sweep)[sweep]}/{gears.spool}",
+      percent(1000 * sizes[0] / sizes[sweep]),
+      terms.join(" + "),
+    ])
+  }
+
+  "Gaps between passes as the layers build up:\n"
+    + unicode.format_table(rows, [:right, :right, :right])
+    + footer
+}
