@@ -53,6 +53,8 @@ fn choose(design: Design, teeth: ToothCounts, top: Top) -> Answer {
 
 fn examine(design: Design, gears: Gears) -> Answer {
   claim result.exit.code == if lay.keeps_clear(design, gears, design.sweeps) { 0 } else { 1 }
+  claim never panics
+  claim terminates
 
   exit: Exit = if lay.first_clash(design, gears) is none { :accepted } else { :rejected }
   Answer { text: report.details(design, gears), exit }

@@ -134,7 +134,11 @@ fn layers(design: Design, gears: Gears) -> Text {
 }
 
 fn layer(design: Design, gears: Gears, sweep: Sweeps) -> List<Text> {
+  claim result.size == 4 and result[1] == "{position(gears, sweep)}/{gears.spool}"
+  claim result[2] == "{gaps.Percent.units(gaps.real_evenness(gears, sweep))}%"
+
   between = gaps.after(gears, sweep)
+  prove gaps.evenness(between).units == gaps.real_evenness(gears, sweep)
   [
     "{sweep}",
     "{sweep * gears.guide % gears.spool}/{gears.spool}",

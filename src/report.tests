@@ -52,3 +52,32 @@ test "a printed layer has the model's gaps, which add up to one turn" (
   expect printed == model.gaps(gears, sweeps)
   expect printed.sum() == gears.spool
 }
+
+// As `model.gaps`, but a sweep at a time, which is quick enough for large gears.
+fn sorted_gaps(gears: Gears, sweeps: Int) -> List<Int> {
+  var marks: List<Int> = [0, gears.spool], tooth = 0
+  for _ in 0..sweeps {
+    tooth = (tooth + gears.guide) % gears.spool
+    marks.push(tooth)
+  }
+
+  marks.sort_by_int(mark => mark)
+  var sizes = List.filled_by(sweeps + 1, at => marks[at + 1] - marks[at])
+  sizes.sort_by_int(size => size)
+  sizes
+}
+
+fn prints_the_real_gaps(gears: Gears, sweeps: Sweeps) -> Bool {
+  read_gaps(layer(roomy, gears, sweeps)[3], gears.spool) == sorted_gaps(gears, sweeps)
+}
+
+type ManySweeps = Int where 1 <= it <= 3000
+
+test "the printed gaps are the real ones for gears of any size" (gears: Gears, sweeps: ManySweeps) {
+  expect prints_the_real_gaps(gears, sweeps)
+}
+
+test "the printed gaps are the real ones after very many sweeps" {
+  expect prints_the_real_gaps(Gears { guide: 832_040, spool: 514_229 }, 300_000)
+  expect prints_the_real_gaps(Gears { guide: 1_000_000, spool: 999_999 }, 1_000_000)
+}

@@ -3,6 +3,7 @@ import ./gears { Teeth, read_teeth }
 
 // In rising order, with none given twice.
 pub type ToothCounts { pub readonly counts: List<Teeth> }
+  claim every at in 1..@counts.size { @counts[at - 1] < @counts[at] }
 
 pub ToothCounts is Shown {
   fn text(self) -> Text { @counts.map(count => "{count}").join(",") }
