@@ -45,6 +45,8 @@ fn choose(design: Design, teeth: ToothCounts, top: Top) -> Answer {
     }
   }
 
+  claim terminates
+
   ranked = ranking.rank(design, teeth.counts, top)
   choices = report.choices(design, ranked)
   pick = ranked.pick() else return Answer { text: "{choices}\n{report.no_pick}", exit: :rejected }

@@ -46,7 +46,12 @@ expect_text "of 4,501,500 gear pairs"
 expect_layers 10
 
 # A reader that goes away isn't worth a message, but a full disk is.
-"$PROGRAM" --width 20 --line 0.2 --teeth 1-300 --top 99999 2> err | head -n 1 > out
+{
+  code=0
+  "$PROGRAM" --width 20 --line 0.2 --teeth 1-300 --top 99999 2> err || code=$?
+  echo "$code" > code
+} | head -n 1 > out
+[ "$(cat code)" = 141 ] || { echo "a closed pipe gave exit code $(cat code)"; exit 1; }
 [ ! -s err ] || { echo "a closed pipe was reported: $(cat err)"; exit 1; }
 
 if [ -w /dev/full ]; then
