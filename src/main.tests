@@ -216,3 +216,14 @@ test "ten ratios are listed unless --top is given, with the rejected ones last" 
   asked = Asked { line: 25, spare: 2200, clearance: 90, sweeps: none }
   with_tool(() => expect_report_of_counts(asked, [13, 17, 21, 34, 55], none))
 }
+
+test "a long table of repeats is the model's" with scenarios {
+  asked = Asked { line: 25, spare: 2200, clearance: none, sweeps: 40 }
+  with_tool(() => expect_report_of_pair(asked, Gears { guide: 1597, spool: 610 }))
+}
+
+test "large counts of pairs have commas" with scenarios {
+  with_tool(() => {
+    expect run("--teeth 1-50 --clearance 0").stdout.contains("Accepted 1,275 of 1,275 gear pairs.")
+  })
+}
