@@ -41,7 +41,6 @@ pub proof fn quotients_agree(top: Int, bottom: Int, other_top: Int, other_bottom
 
   rest = other_top - top / bottom * other_bottom
   prove rest * bottom == top % bottom * other_bottom
-  prove 0 <= rest < other_bottom
 }
 
 pub Gears is Shown {

@@ -48,10 +48,6 @@ pub fn Design.along_spool(self, gears: Gears, teeth: Count) -> Millimeters {
     if go_the_same_way(gears, start, start + teeth) {
       result.units == separation(self, gears, start, start + teeth) / (2 * gears.guide)
     }
-  } by {
-    if go_the_same_way(gears, start, start + teeth) {
-      moves_steadily(self, gears, start, start + teeth)
-    }
   }
 
   Millimeters.units(2 * @travel().units * teeth / gears.guide)
@@ -93,7 +89,6 @@ pub proof fn a_clash_crowds_the_line(design: Design, gears: Gears, earlier: Int,
 
   apart = distance(gears, earlier, later)
   passes_meet(gears, earlier, later)
-  moves_steadily(design, gears, 0, apart)
   prove crowd(design, gears, earlier, apart, later, 0)
     or crowd(design, gears, earlier, 0, later, apart)
 }

@@ -106,17 +106,8 @@ pub fn rank(design: Design, counts: [Teeth], top: Top) -> Ranking {
 
   var best = List<Choice>(), pairs = 0, accepted_pairs = 0
   for guide_at, guide in counts {
-    invariant pairs == counts[..guide_at].sum(larger => counts.count(smaller => smaller <= larger))
-    invariant accepted_pairs
-      == counts[..guide_at].sum(larger => counts.count(smaller => accepts(design, larger, smaller)))
     invariant every choice in best {
       can_make(counts, choice.gears) and is_judged_fairly(design, choice)
-    }
-
-    invariant every gears: Gears {
-      if counts[..guide_at].has(gears.guide) and counts.has(gears.spool) {
-        is_accounted_for(best, top, judge(design, gears))
-      }
     }
 
     spec earlier_pairs = pairs
@@ -125,9 +116,6 @@ pub fn rank(design: Design, counts: [Teeth], top: Top) -> Ranking {
       invariant pairs == earlier_pairs + counts[..spool_at].count(smaller => smaller <= guide)
       invariant accepted_pairs
         == earlier_accepted + counts[..spool_at].count(smaller => accepts(design, guide, smaller))
-      invariant every choice in best {
-        can_make(counts, choice.gears) and is_judged_fairly(design, choice)
-      }
 
       invariant every gears: Gears {
         if (counts[..guide_at].has(gears.guide) and counts.has(gears.spool))
@@ -193,12 +181,8 @@ fn keep_best(edit choices: List<Choice>, top: Top) {
 
   spec before = choices
   choices.sort_by(choice => choice.rank())
-  prove is_sorted(choices)
   proof dedup_keeps_the_smallest(choices)
   choices.dedup_by(choice => choice.repeat)
-  prove every dropped in before {
-    any choice in choices { covers(choice, dropped) }
-  }
 
   prove every rival: Choice {
     if is_accounted_for(before, top, rival) {

@@ -140,7 +140,6 @@ fn layer(design: Design, gears: Gears, sweep: Sweeps) -> List<Text> {
   claim result[2] == "{gaps.Percent.units(gaps.real_evenness(gears, sweep))}%"
 
   between = gaps.after(gears, sweep)
-  prove gaps.evenness(between).units == gaps.real_evenness(gears, sweep)
   [
     "{sweep}",
     "{sweep * gears.guide % gears.spool}/{gears.spool}",

@@ -1,12 +1,11 @@
 // Why the lowest evenness comes at a convergent.
 part of gaps
 
-// The rule for a gap between two passes is the same for the two that come a sweep later.
+// Two passes are as far apart as the two that come a sweep later.
 proof fn ahead_shifts(gears: Gears, from: Int, to: Int) {
   require from >= 0, to >= 0
   claim ahead(gears, from + 1, to + 1) == ahead(gears, from, to)
 
-  ahead_by_turns(gears, from, to)
   ahead_is(gears, from + 1, to + 1, turns_between(gears, from, to), ahead(gears, from, to))
 }
 
@@ -15,17 +14,11 @@ proof fn no_gap_widens(gears: Gears, sweeps: Int) {
   require sweeps >= 0
   claim widest(gears, sweeps + 1) <= widest(gears, sweeps)
 
-  prove every pass in 0..=sweeps {
-    gap_after(gears, sweeps + 1, pass) <= gap_after(gears, sweeps, pass)
-  }
-
   prove every other in 0..=sweeps {
     gap_after(gears, sweeps + 1, sweeps + 1) <= ahead(gears, sweeps, other)
   } by {
     ahead_shifts(gears, sweeps, other)
   }
-
-  prove gap_after(gears, sweeps + 1, sweeps + 1) <= gap_after(gears, sweeps, sweeps)
 }
 
 proof fn widest_shrinks(gears: Gears, earlier: Int, later: Int) {
@@ -44,8 +37,9 @@ proof fn narrowest_at_most(gears: Gears, sweeps: Int) {
   require sweeps >= 1
   claim narrowest(gears, sweeps) <= distance(gears, 0, sweeps)
 
-  prove gap_after(gears, sweeps, 0) <= ahead(gears, 0, sweeps)
+  // The shorter way round starts from one of the two.
   prove gap_after(gears, sweeps, sweeps) <= ahead(gears, sweeps, 0)
+  prove gap_after(gears, sweeps, 0) <= ahead(gears, 0, sweeps)
 }
 
 proof fn narrowest_at_least(gears: Gears, sweeps: Int, teeth: Int) {
@@ -56,11 +50,7 @@ proof fn narrowest_at_least(gears: Gears, sweeps: Int, teeth: Int) {
 
   claim narrowest(gears, sweeps) >= teeth
 
-  prove every pass in 0..=sweeps { gap_after(gears, sweeps, pass) >= teeth } by {
-    prove every other in 0..=sweeps { ahead(gears, pass, other) >= teeth } by {
-      prove pass == other or distance(gears, min(pass, other), max(pass, other)) >= teeth
-    }
-  }
+  prove every pass in 0..=sweeps { gap_after(gears, sweeps, pass) >= teeth }
 }
 
 // From a convergent until the next, the evenness is never lower than it was at first.
@@ -78,17 +68,6 @@ proof fn no_less_even(convergent: Convergent, sweeps: Int) {
   narrowest_at_most(gears, convergent.now.sweeps)
   narrowest_at_least(gears, sweeps, convergent.now.miss)
   widest_shrinks(gears, convergent.now.sweeps, sweeps)
-  share_grows(
-    narrowest(gears, convergent.now.sweeps),
-    widest(gears, convergent.now.sweeps),
-    narrowest(gears, sweeps),
-    widest(gears, sweeps),
-  )
-}
-
-proof fn share_grows(part: Int, whole: Int, larger_part: Int, smaller_whole: Int) {
-  require 0 <= part <= larger_part, 1 <= smaller_whole <= whole
-  claim 1000 * part / whole <= 1000 * larger_part / smaller_whole
 }
 
 proof fn lowest_stays(convergent: Convergent, sweeps: Int) {
@@ -136,8 +115,6 @@ proof fn share_scales(
   require part * new_turn == new_part * turn, whole * new_turn == new_whole * turn
   claim 1000 * part / whole == 1000 * new_part / new_whole
 
-  prove part * new_whole == new_part * whole
-
   quotients_agree(1000 * part, whole, 1000 * new_part, new_whole)
 }
 
@@ -155,7 +132,6 @@ proof fn gap_scales(one: Gears, other: Gears, sweeps: Int, pass: Int) {
   claim gap_after(one, sweeps, pass) * other.spool == gap_after(other, sweeps, pass) * one.spool
 
   position_scales(one, other, pass)
-  position_scales(one, other, sweeps)
   prove ahead(one, pass, sweeps) * other.spool == ahead(other, pass, sweeps) * one.spool
   if sweeps > 0 { gap_scales(one, other, sweeps - 1, pass) }
 }

@@ -13,7 +13,6 @@ proof fn offsets_differ(gears: Gears, earlier: Int, later: Int, one: Int, other:
     - (earlier * gears.guide + one) / gears.spool
     + earlier * gears.guide / gears.spool
   prove other - one == turns * gears.spool + position(gears, earlier) - position(gears, later)
-  prove turns <= -1 or turns == 0 or turns >= 1
 }
 
 // While the guide goes one way, it moves the same distance for each tooth.
@@ -32,8 +31,9 @@ proof fn passes_meet(gears: Gears, earlier: Int, later: Int) {
   claim angle(gears, earlier, apart) == angle(gears, later, 0)
     or angle(gears, earlier, 0) == angle(gears, later, apart)
 
-  angle_from_start(gears, earlier, apart)
+  // Either of the two may be the one that begins behind.
   angle_from_start(gears, later, apart)
+  angle_from_start(gears, earlier, apart)
 }
 
 proof fn angle_from_start(gears: Gears, pass: Int, teeth: Int) {

@@ -12,8 +12,6 @@ pub proof fn only_a_ratio_ties(design: Design, one: Choice, other: Choice) {
     same_repeat(one, other)
     same_clash(design, one, other)
     gaps.lowest_evenness_scales(one.gears, other.gears, design.sweeps)
-  } else {
-    prove one.repeat != other.repeat
   }
 }
 
@@ -48,14 +46,12 @@ proof fn clash_scales(design: Design, one: Gears, other: Gears, earlier: Int, la
   claim clash(design, one, earlier, later) == clash(design, other, earlier, later)
 
   position_scales(one, other, earlier)
-  position_scales(one, other, later)
   shorter_way_scales(
     position(one, earlier) - position(one, later),
     one.spool,
     position(other, earlier) - position(other, later),
     other.spool,
   )
-  prove distance(one, earlier, later) * other.guide == distance(other, earlier, later) * one.guide
 }
 
 proof fn shorter_way_scales(apart: Int, turn: Int, new_apart: Int, new_turn: Int) {

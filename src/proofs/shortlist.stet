@@ -65,7 +65,6 @@ proof fn is_as_good(kept: [Choice], rivals: [Choice], at: Int) {
   decreases at
 
   if at > 0 { is_as_good(kept, rivals, at - 1) }
-  prove any choice in kept { covers(choice, rivals[at]) }
 }
 
 proof fn stays_accounted_for(before: [Choice], kept: [Choice], top: Int, rival: Choice) {
@@ -76,11 +75,7 @@ proof fn stays_accounted_for(before: [Choice], kept: [Choice], top: Int, rival: 
 
   claim is_accounted_for(kept[..min(top, kept.size)], top, rival)
 
-  if not any choice in before { covers(choice, rival) } {
-    is_as_good(kept, before[..top], top - 1)
-  } else {
-    prove any choice in kept { covers(choice, rival) }
-  }
+  if not any choice in before { covers(choice, rival) } { is_as_good(kept, before[..top], top - 1) }
 }
 
 proof fn no_ratio_twice(design: Design, best: [Choice]) {
@@ -113,8 +108,4 @@ proof fn gets_its_due(design: Design, best: [Choice], top: Int, rival: Choice) {
   claim has_its_due(design, best, top, rival)
 
   prove best.size >= 1 and not beats(rival, best[0])
-
-  if best.first_where(choice => covers(choice, rival)) is some(choice) {
-    only_a_ratio_ties(design, choice, rival)
-  }
 }

@@ -60,7 +60,6 @@ proof fn ahead_is(gears: Gears, from: Int, to: Int, turns: Int, teeth: Int) {
   claim ahead(gears, from, to) == teeth
 
   ahead_by_turns(gears, from, to)
-  prove turns == turns_between(gears, from, to)
 }
 
 // The way from one pass to another is a whole number of ups and of downs. Going both the same way
@@ -69,27 +68,12 @@ proof fn none_is_nearer(gears: Gears, sweeps: Int, up: Step, down: Step, pass: I
   require are_neighbors(gears, sweeps, up, down), 0 <= pass <= sweeps, 0 <= other <= sweeps
   claim ahead(gears, pass, other) >= predicted_gap(sweeps, up, down, pass)
 
-  ahead_by_turns(gears, pass, other)
   (ups, downs) = in_steps(up, down, other - pass, turns_between(gears, pass, other))
-  steps_add_up(gears, up, down, other - pass, turns_between(gears, pass, other))
   steps_reach_the_gap(sweeps, up, down, pass, ups, downs)
 }
 
 spec fn in_steps(up: Step, down: Step, sweeps: Int, turns: Int) -> (Int, Int) {
   (sweeps * down.turns - turns * down.sweeps, sweeps * up.turns - turns * up.sweeps)
-}
-
-proof fn steps_add_up(gears: Gears, up: Step, down: Step, sweeps: Int, turns: Int) {
-  require up.sweeps * gears.guide - up.turns * gears.spool == up.miss
-  require down.turns * gears.spool - down.sweeps * gears.guide == down.miss
-  require up.sweeps * down.turns - down.sweeps * up.turns == 1
-
-  spec steps = in_steps(up, down, sweeps, turns)
-  claim sweeps == steps.0 * up.sweeps - steps.1 * down.sweeps
-  claim sweeps * gears.guide - turns * gears.spool == steps.0 * up.miss + steps.1 * down.miss
-
-  prove sweeps == steps.0 * up.sweeps - steps.1 * down.sweeps
-  prove turns == steps.0 * up.turns - steps.1 * down.turns
 }
 
 proof fn steps_reach_the_gap(sweeps: Int, up: Step, down: Step, pass: Int, ups: Int, downs: Int) {
@@ -103,12 +87,8 @@ proof fn steps_reach_the_gap(sweeps: Int, up: Step, down: Step, pass: Int, ups: 
 
   claim teeth >= predicted_gap(sweeps, up, down, pass)
 
-  prove not (ups >= 1 and downs <= -1)
-  prove not (ups <= -1 and downs >= 1)
+  // With opposite signs, the other pass would be before the first or after the last.
   prove ups >= 0 and downs >= 0
-  prove if downs == 0 { later >= up.sweeps and teeth >= up.miss }
-  prove if ups == 0 { later <= -down.sweeps and teeth >= down.miss }
-  prove if ups >= 1 and downs >= 1 { teeth >= up.miss + down.miss }
 }
 
 proof fn gap_is_predicted(gears: Gears, sweeps: Int, up: Step, down: Step, pass: Int) {
@@ -122,8 +102,6 @@ proof fn gap_is_predicted(gears: Gears, sweeps: Int, up: Step, down: Step, pass:
   }
 
   prove up.sweeps * down.miss + down.sweeps * up.miss == gears.spool
-  prove up.miss + down.miss <= gears.spool
-  prove up.sweeps == 1 or up.miss + down.miss < gears.spool
 
   if pass + up.sweeps <= sweeps {
     ahead_is(gears, pass, pass + up.sweeps, up.turns, up.miss)
