@@ -24,6 +24,8 @@ SPEC.md is a short brief. These are the readings that the program takes.
 4. The gaps that are printed are the real ones between neighboring passes.
 5. A near repeat comes closer to the start than every sweep before it, and none is left out.
 6. A rejected ratio is never recommended, or ranked above an accepted one.
+7. If the gears can make an accepted ratio, the best one is recommended. No ratio is left off the
+   list in favor of a worse one.
 
 ## Other rules that a user would notice
 - The guide travels the spool's width less one thickness of line, so the line has to be thinner

@@ -77,18 +77,41 @@ NOTES.md has the assumptions about the reel.
 
 ## What's proved, and what's tested
 Proved, for all the gears and spools that the command takes:
-- The repeat is the first sweep at which the pattern returns exactly, and no pass lands on another
-  before it.
-- Each near repeat comes closer to the start than every sweep before it, by the miss that's given,
-  and none is left out.
-- After any sweep, there's one gap for each pass, and the gaps add up to one full turn. The narrowest
-  is the distance between the two closest passes.
-- A ratio is rejected if, and only if, two passes land closer than the clearance within the chosen
-  sweeps, and the sweep that's named is the first to do so. With any clearance above 0, an accepted
-  ratio never lays one pass exactly on another within those sweeps.
-- The recommended ratio keeps the clearance, and no rejected ratio is ranked above an accepted one.
+- **Repeats.** The repeat is the first sweep at which the pattern returns exactly, and no pass lands
+  on another before it. Each near repeat comes closer to the start than every sweep before it, by
+  the miss that's given, at the nearest whole turn. They're in order, and none is left out. The
+  continued fraction equals the ratio.
+- **Gaps.** After any sweep, there's one gap for each pass, and the gaps add up to one full turn.
+  Every size, and how many there are of it, is that of the real gaps between neighboring passes.
+  The evenness, and its lowest value over the chosen sweeps, are those of the real gaps too.
+- **Rejection.** A ratio is rejected if, and only if, two passes land closer than the clearance
+  within the chosen sweeps, and the sweep that's named is the first to do so. With any clearance
+  above 0, an accepted ratio never lays one pass exactly on another within those sweeps.
+- **Millimeters.** A distance of up to half a sweep is how far the guide really moves in it, rounded
+  down. A rejected ratio does lay two passes too close at some angle of the spool. An accepted one's
+  passes keep the clearance at every angle from line that goes the same way, out or back.
+- **Ranking.** The list is in the order given above, and has only gears from the counts that were
+  read. Every ratio is listed once, with its smallest gears, unless the list is full of better
+  ones. Both counts of pairs are right.
+- **The recommendation.** It keeps the clearance, and no ratio that does is more even. "No ratio
+  keeps the clearance" is the answer if, and only if, that's true.
+- **The report.** The verdict's sentence has the right outcome, sweep and distance, and says
+  "exactly" only of an exact repeat. The cells for the closest passes, the verdict, and a layer's
+  landing and evenness are right. Turns a sweep are rounded to the nearest thousandth, halves up.
+  The exit code that's chosen is 0 if a ratio is accepted, and 1 if none is.
+- Judging and ranking always come to an end, and examining one pair can't crash, memory allowing.
 
-Only tested, mostly against a model that turns the gears a tooth at a time: the sizes of the wider
-gaps and how many there are of each size, the evenness, the continued fraction's terms, that the
-ranking misses no ratio and is otherwise in order, reading the options, and printing the results.
-Overflow is checked at run time wherever the compiler hasn't ruled it out.
+Where the proofs stop:
+- They take the reel to be as NOTES.md describes it, and look at the spool's angle in whole teeth.
+  For a gap of more than half a sweep, the millimeters are only tested.
+- They begin once the options are read. Parsing and the defaults are only tested.
+- They end at the sentences and cells named above. The other cells, including the text of the gaps
+  and repeats, are only tested. So are the line that names the best choice, which rows and sections
+  are printed, the layout, writing the output and passing on the exit code.
+- Elsewhere, overflow is checked at run time wherever the compiler hasn't ruled it out.
+
+The tests compare the command's whole output and exit code with those of a model that turns the
+gears a tooth at a time, and moves the guide between the flanges. That mostly covers up to 120 teeth
+and 40 sweeps. The printed gaps are also compared with sorted passes for gears of any size, and in
+one case after a million sweeps. test/run.sh runs the built program on large inputs, and with output
+that can't be written.
