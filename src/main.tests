@@ -150,6 +150,12 @@ test "the gears have to be given in one way" with scenarios {
   })
 }
 
+test "a second --teeth adds to the first" with scenarios {
+  with_tool(() => {
+    expect run("--teeth 21,55 --teeth 34") == run("--teeth 21,34,55")
+  })
+}
+
 // Lengths are in hundredths of a millimeter. What's none is left off the command line.
 data Asked { line: u8, spare: u16, clearance: u8?, sweeps: FewSweeps? }
 
