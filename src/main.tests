@@ -184,11 +184,12 @@ fn expect_report_of_pair(asked: Asked, gears: Gears) {
   }
 }
 
-fn expect_report_of_counts(asked: Asked, given: [Teeth], top: SmallTop?) {
-  counts = Set.of(given).keys()
-  teeth = given.map(count => "{count}").join(",")
+// Each list is given by a --teeth of its own.
+fn expect_report_of_counts(asked: Asked, lists: [List<Teeth>], top: SmallTop?) {
+  counts = Set.of(lists.flat_map(list => list)).keys()
+  teeth = lists.map(list => "--teeth {list.map(count => "{count}").join(",")}").join(" ")
   top_option = top.map(rows => " --top {rows}") else ""
-  expect run_command("{asked.options()} --teeth {teeth}{top_option}") == CommandResult {
+  expect run_command("{asked.options()} {teeth}{top_option}") == CommandResult {
     exit_code: if model.accepted_pairs(asked.design(), counts) > 0 { 0 } else { 1 },
     stdout: model_report.of_counts(asked.design(), counts, top else 10),
   }
@@ -206,7 +207,19 @@ test "a ranking's whole report is the model's" (
   top: SmallTop?,
 ) with scenarios {
   given = ([first] + rest.first_items(7)).map(count => Teeth(count))
-  with_tool(() => expect_report_of_counts(asked, given, top))
+  with_tool(() => expect_report_of_counts(asked, [given], top))
+}
+
+type ListSize = Int where 1 <= it <= 4
+
+test "every count is ranked, however the counts are split into lists" (
+  asked: Asked,
+  counts: [SmallGear; 6],
+  list_size: ListSize,
+) with scenarios {
+  var lists = List<List<Teeth>>()
+  for chunk in counts.chunks(list_size) { lists.push(chunk.map(count => Teeth(count))) }
+  with_tool(() => expect_report_of_counts(asked, lists, none))
 }
 
 test "the table of gaps mentions later sweeps only if there are some" with scenarios {
@@ -220,7 +233,7 @@ test "the table of gaps mentions later sweeps only if there are some" with scena
 test "ten ratios are listed unless --top is given, with the rejected ones last" with scenarios {
   // These gears make 11 ratios, of which 6 keep a clearance of 0.9 mm.
   asked = Asked { line: 25, spare: 2200, clearance: 90, sweeps: none }
-  with_tool(() => expect_report_of_counts(asked, [13, 17, 21, 34, 55], none))
+  with_tool(() => expect_report_of_counts(asked, [[13, 17, 21, 34, 55]], none))
 }
 
 test "a long table of repeats is the model's" with scenarios {
