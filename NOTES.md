@@ -33,6 +33,8 @@ SPEC.md is a short brief. These are the readings that the program takes.
 - A gap of exactly the clearance is allowed, and a clearance of 0 rejects nothing.
 - A tooth count is a size and not a single gear, so it can be paired with itself. Giving it twice
   changes nothing.
+- If an option other than `--teeth` is given twice, the last one counts. `--top` does nothing with
+  `--gears`.
 - The spool turns at least once in a sweep, since the larger gear is always the guide's.
 - A gap's millimeters assume that the line keeps its slant. With fewer than two turns in a sweep, a
   wide gap can come out wider than the spool.

@@ -48,7 +48,7 @@ To see one pair in the same detail, even one that's rejected:
 |-|-|
 | `--width MM` | The spool's width between its flanges |
 | `--line MM` | The line's thickness |
-| `--teeth LIST` | The available tooth counts, such as `12-20,34,55` |
+| `--teeth LIST` | The available tooth counts, such as `12-20,34,55`. If it's given again, the lists are added together |
 | `--gears GUIDE:SPOOL` | One pair, in place of `--teeth`, with the larger gear first |
 | `--clearance MM` | The least distance between the centers of passes. By default, the line's thickness |
 | `--sweeps N` | How many sweeps have to keep the clearance. By default, 10 |

@@ -8,13 +8,13 @@ import ./tooth_counts { ToothCounts }
 
 // Picks a spool winding ratio whose turns fill the gaps evenly.
 data Options {
-  width: Length,        // the spool's width between its flanges
-  line: Length,         // the line's thickness
-  teeth: ToothCounts?,  // the available tooth counts, such as 12-20,34,55
-  gears: Gears?,        // one pair to examine in place of --teeth, such as 55:21
-  clearance: Length?,   // the least distance between the centers of passes (--line by default)
-  sweeps: Sweeps = 10,  // how many sweeps, there and back, have to keep the clearance
-  top: Top = 10,        // how many ratios to list
+  width: Length,             // the spool's width between its flanges
+  line: Length,              // the line's thickness
+  teeth: List<ToothCounts>,  // the available tooth counts, such as 12-20,34,55
+  gears: Gears?,             // one pair to examine in place of --teeth, such as 55:21
+  clearance: Length?,        // the least distance between the centers of passes (--line by default)
+  sweeps: Sweeps = 10,       // how many sweeps, there and back, have to keep the clearance
+  top: Top = 10,             // how many ratios to list
 } where 0 < line < width, "--line has to be more than 0, and less than --width"
 
 Options is cli.Cli {
@@ -72,8 +72,8 @@ fn main() -> u8 {
   }
 
   answer = match (options.teeth, options.gears) {
-    (some(teeth), none) => choose(design, teeth, options.top)
-    (none, some(gears)) => examine(design, gears)
+    ([_, ..], none) => choose(design, tooth_counts.merged(options.teeth), options.top)
+    ([], some(gears)) => examine(design, gears)
     else => return cli.report(cli.invalid("linelay", "give either --teeth or --gears"))
   }
 

@@ -5,6 +5,20 @@ import ./gears { Teeth, read_teeth }
 pub type ToothCounts { pub readonly counts: List<Teeth> }
   claim every at in 1..@counts.size { @counts[at - 1] < @counts[at] }
 
+pub fn merged(lists: [ToothCounts]) -> ToothCounts {
+  claim every list in lists {
+    every count in list.counts { result.counts.has(count) }
+  }
+
+  claim every count in result.counts {
+    any list in lists { list.counts.has(count) }
+  }
+
+  var counts = Set<Teeth>()
+  for list in lists { counts.extend(list.counts) }
+  ToothCounts { counts: counts.keys().sorted() }
+}
+
 pub ToothCounts is Shown {
   fn text(self) -> Text { @counts.map(count => "{count}").join(",") }
 }
