@@ -26,6 +26,11 @@ test "a rejected ratio's closest passes are those of all the chosen sweeps" {
     == ["1", "55:21", "2.619", "33.3%", "0.800 mm", "21", "rejected at sweep 3"]
 }
 
+test "a gap isn't given a length that's more than the spool's width" {
+  row = layer(roomy, Gears { guide: 35, spool: 34 }, 1)
+  expect row[3] == "1 x 1/34 (1.257 mm) + 1 x 33/34 (full width)"
+}
+
 fn number(text: Str) -> Int { text.to_int() else panic("expected a number") }
 
 // Reads "2 x 3/21 (2.400 mm) + 1 x 5/21 (4.000 mm)" as [3, 3, 5].
