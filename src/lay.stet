@@ -44,6 +44,7 @@ spec fn go_the_same_way(gears: Gears, one: Int, other: Int) -> Bool {
 // guide goes there and back in `guide` teeth. This rounds down, so a distance that's less than the
 // clearance is never shown as equal to it.
 pub fn Design.along_spool(self, gears: Gears, teeth: Count) -> Millimeters {
+  claim 0 <= result <= @travel()
   claim every start in 0..=gears.guide {
     if go_the_same_way(gears, start, start + teeth) {
       result.units == separation(self, gears, start, start + teeth) / (2 * gears.guide)

@@ -82,6 +82,25 @@ pub fn closest_line(design: Design, gears: Gears) -> List<Millimeters> {
   closest
 }
 
+// Every distance at which two outward passes lie next to each other, at any angle of the spool.
+pub fn neighbor_distances(design: Design, gears: Gears) -> Set<Millimeters> {
+  var steps_by_angle = List.filled(2 * gears.spool, List<Int>()), distances = Set<Millimeters>()
+  for tooth in landings(gears, design.sweeps) {
+    for step in 0..=gears.guide {
+      steps_by_angle[(2 * tooth + step) % (2 * gears.spool)].push(step)
+    }
+  }
+
+  for edit steps in steps_by_angle {
+    steps.sort()
+    for at in 1..steps.size {
+      distances.add(length_of_steps(design, gears, steps[at] - steps[at - 1]))
+    }
+  }
+
+  distances
+}
+
 // At each end of the guide's steps, the edge of the line touches a flange.
 pub fn length_of_steps(design: Design, gears: Gears, steps: Int) -> Millimeters {
   Millimeters.units((design.width.units - design.line.units) * steps / gears.guide)

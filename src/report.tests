@@ -58,6 +58,22 @@ test "a printed layer has the model's gaps, which add up to one turn" (
   expect printed.sum() == gears.spool
 }
 
+test "a printed layer's millimeters are just those at which passes lie side by side" (
+  one: FewTeeth,
+  other: FewTeeth,
+  sweeps: FewSweeps,
+) {
+  gears = gears_of(one, other)
+  design = Design { ..roomy, sweeps }
+  var printed = Set<lay.Millimeters>()
+  for term in layer(design, gears, sweeps)[3].split('+') {
+    [_, _, _, length, "mm)"] = term.words().list() else continue
+    printed.add(lay.Millimeters.read(length.trim_prefix("(")) else panic("expected a length"))
+  }
+
+  expect printed == model.neighbor_distances(design, gears)
+}
+
 // As `model.gaps`, but a sweep at a time, which is quick enough for large gears.
 fn sorted_gaps(gears: Gears, sweeps: Int) -> List<Int> {
   var marks: List<Int> = [0, gears.spool], tooth = 0
