@@ -36,8 +36,6 @@ SPEC.md is a short brief. These are the readings that the program takes.
 - If an option other than `--teeth` is given twice, the last one counts. `--top` does nothing with
   `--gears`.
 - The spool turns at least once in a sweep, since the larger gear is always the guide's.
-- A gap's millimeters assume that the line keeps its slant. With fewer than two turns in a sweep, a
-  wide gap can come out wider than the spool.
 - A near repeat's turns are the nearest whole number, and the lower one if it's halfway between two.
 - The ranking compares evenness as it's printed, rounded down to 0.1%.
 - The table of repeats runs to the exact repeat, even if that's after the chosen sweeps. The table

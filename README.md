@@ -65,7 +65,8 @@ be written, and 141 if its reader goes away.
 - A **sweep** is one trip of the guide, there and back. Gears 55:34 turn the spool 55/34 times in a
   sweep. Passes in the same direction are compared, so 6 sweeps give the start and 6 more passes.
 - **Gaps** and misses are exact fractions of a turn. The millimeters beside them are the distance
-  that this makes along the spool, rounded down.
+  that this makes along the spool, rounded down. A gap of more than half a sweep says `full width`
+  instead, since at some angle no line that goes that way lies between the flanges.
 - **Evenness** is the narrowest gap as a share of the widest. The ranking shows its lowest value
   over the chosen sweeps. Over many sweeps, the golden ratio's 38% is about the best there is.
 - **Closest** is the narrowest gap within the chosen sweeps, and **repeat** is the first sweep at
@@ -87,9 +88,10 @@ Proved, for all the gears and spools that the command takes:
 - **Rejection.** A ratio is rejected if, and only if, two passes land closer than the clearance
   within the chosen sweeps, and the sweep that's named is the first to do so. With any clearance
   above 0, an accepted ratio never lays one pass exactly on another within those sweeps.
-- **Millimeters.** A distance of up to half a sweep is how far the guide really moves in it, rounded
-  down. A rejected ratio does lay two passes too close at some angle of the spool. An accepted one's
-  passes keep the clearance at every angle from line that goes the same way, out or back.
+- **Millimeters.** A distance is how far the guide really moves in it, rounded down, and is never
+  more than fits between the flanges. A rejected ratio does lay two passes too close at some angle
+  of the spool. An accepted one's passes keep the clearance at every angle from line that goes the
+  same way, out or back.
 - **Ranking.** The list is in the order given above, and has only gears from the counts that were
   read. Every ratio is listed once, with its smallest gears, unless the list is full of better
   ones. Both counts of pairs are right.
@@ -103,7 +105,7 @@ Proved, for all the gears and spools that the command takes:
 
 Where the proofs stop:
 - They take the reel to be as NOTES.md describes it, and look at the spool's angle in whole teeth.
-  For a gap of more than half a sweep, the millimeters are only tested.
+  Which gaps say `full width` is only tested.
 - They begin once the options are read. Parsing and the defaults are only tested.
 - They end at the sentences and cells named above. The other cells, including the text of the gaps
   and repeats, are only tested. So are the line that names the best choice, which rows and sections

@@ -40,10 +40,15 @@ spec fn go_the_same_way(gears: Gears, one: Int, other: Int) -> Bool {
     and (2 * max(one, other) <= gears.guide or 2 * min(one, other) >= gears.guide)
 }
 
+// Whether two passes that are this many teeth apart ever reach the same angle of the spool. With
+// more than half a sweep between them, one has turned back at the flange before the other begins.
+pub fn lie_side_by_side(gears: Gears, teeth: Count) -> Bool { 2 * teeth <= gears.guide }
+
 // How far apart two passes lie along the spool, if they're this many teeth apart around it. The
 // guide goes there and back in `guide` teeth. This rounds down, so a distance that's less than the
 // clearance is never shown as equal to it.
 pub fn Design.along_spool(self, gears: Gears, teeth: Count) -> Millimeters {
+  proved require lie_side_by_side(gears, teeth)
   claim 0 <= result <= @travel()
   claim every start in 0..=gears.guide {
     if go_the_same_way(gears, start, start + teeth) {

@@ -80,9 +80,11 @@ fn verdict(design: Design, gears: Gears) -> Text {
   "Rejected: sweep {sweep} lands {place} the first pass."
 }
 
-// The model's guide takes a step for each half tooth.
+// The model's guide takes a step for each half tooth, and `gears.guide` steps cross the spool.
 fn share(design: Design, gears: Gears, teeth: Int) -> Text {
-  "{teeth}/{gears.spool} ({model.length_of_steps(design, gears, 2 * teeth)} mm)"
+  steps = 2 * teeth
+  if steps > gears.guide { return "{teeth}/{gears.spool} (full width)" }
+  "{teeth}/{gears.spool} ({model.length_of_steps(design, gears, steps)} mm)"
 }
 
 fn repeats(design: Design, gears: Gears) -> Text {

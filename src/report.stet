@@ -108,6 +108,7 @@ fn verdict(design: Design, gears: Gears) -> Text {
 }
 
 fn distance_text(design: Design, gears: Gears, teeth: Count) -> Text {
+  if not lay.lie_side_by_side(gears, teeth) { return "{teeth}/{gears.spool} (full width)" }
   "{teeth}/{gears.spool} ({design.along_spool(gears, teeth)} mm)"
 }
 
