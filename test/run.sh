@@ -59,4 +59,8 @@ if [ -w /dev/full ]; then
   "$PROGRAM" --width 20 --line 0.2 --gears 55:21 > /dev/full 2> err || code=$?
   [ "$code" = 3 ] || { echo "a full disk gave exit code $code"; exit 1; }
   grep -q "output was lost" err
+
+  code=0
+  "$PROGRAM" --help > /dev/full 2> err || code=$?
+  [ "$code" = 3 ] || { echo "help on a full disk gave exit code $code"; exit 1; }
 fi
