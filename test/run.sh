@@ -54,13 +54,16 @@ expect_layers 10
 [ "$(cat code)" = 141 ] || { echo "a closed pipe gave exit code $(cat code)"; exit 1; }
 [ ! -s err ] || { echo "a closed pipe was reported: $(cat err)"; exit 1; }
 
-if [ -w /dev/full ]; then
+# Runs the program with an output that can't be written, and checks that it says so.
+expect_lost_output() {
   code=0
-  "$PROGRAM" --width 20 --line 0.2 --gears 55:21 > /dev/full 2> err || code=$?
-  [ "$code" = 3 ] || { echo "a full disk gave exit code $code"; exit 1; }
+  "$PROGRAM" "$@" 2> err || code=$?
+  [ "$code" = 3 ] || { echo "$*: lost output gave exit code $code" >&2; exit 1; }
   grep -q "output was lost" err
+}
 
-  code=0
-  "$PROGRAM" --help > /dev/full 2> err || code=$?
-  [ "$code" = 3 ] || { echo "help on a full disk gave exit code $code"; exit 1; }
-fi
+# That holds for everything that the program prints, whatever its exit code would have been.
+for request in "--gears 55:21" "--gears 50:20" "--teeth 21,55" "--teeth 20,50" --help -h; do
+  expect_lost_output --width 20 --line 0.2 $request >&-
+  if [ -w /dev/full ]; then expect_lost_output --width 20 --line 0.2 $request > /dev/full; fi
+done
