@@ -62,8 +62,22 @@ fn examine(design: Design, gears: Gears) -> Answer {
   Answer { text: report.details(design, gears), exit }
 }
 
+// Prints the text, and returns `code` unless that fails.
+fn finish(text: Str, code: u8) -> u8 {
+  io.write_stdout(text) catch e {
+    if e.reason is :closed { return Exit.pipe_closed.code }
+    return io.report(Exit.output_lost.code, "linelay: output was lost: {e}")
+  }
+
+  code
+}
+
 fn main() -> u8 {
-  options = cli.read<Options>("linelay") catch e { return cli.report(e) }
+  options = cli.read<Options>("linelay", prints_help: false) catch e {
+    if e.reason is not :help { return cli.report(e) }
+    return finish(e.help.map(line => line.unquoted() + "\n").join(""), 0)
+  }
+
   design = Design {
     width: options.width,
     line: options.line,
@@ -77,10 +91,5 @@ fn main() -> u8 {
     else => return cli.report(cli.invalid("linelay", "give either --teeth or --gears"))
   }
 
-  io.write_stdout("{report.heading(design)}\n{answer.text}") catch e {
-    if e.reason is :closed { return Exit.pipe_closed.code }
-    return io.report(Exit.output_lost.code, "linelay: output was lost: {e}")
-  }
-
-  answer.exit.code
+  finish("{report.heading(design)}\n{answer.text}", answer.exit.code)
 }

@@ -150,6 +150,24 @@ test "the gears have to be given in one way" with scenarios {
   })
 }
 
+test "--help lists the options" with scenarios {
+  stdout = """
+    usage: linelay [options]
+    Picks a spool winding ratio whose turns fill the gaps evenly.
+      --width MM           the spool's width between its flanges (required)
+      --line MM            the line's thickness (required)
+      --teeth LIST         the available tooth counts, such as 12-20,34,55 (can be repeated)
+      --gears GUIDE:SPOOL  one pair to examine in place of --teeth, such as 55:21
+      --clearance MM       the least distance between the centers of passes (--line by default)
+      --sweeps N           how many sweeps, there and back, have to keep the clearance (10 by default)
+      --top N              how many ratios to list (10 by default)
+      -h, --help
+
+    """
+
+  with_tool(() => { expect run_command("--help") == CommandResult { stdout } })
+}
+
 test "a second --teeth adds to the first" with scenarios {
   with_tool(() => {
     expect run("--teeth 21,55 --teeth 34") == run("--teeth 21,34,55")
