@@ -101,7 +101,8 @@ Proved, for all the gears and spools that the command takes:
   "exactly" only of an exact repeat. The cells for the closest passes, the verdict, and a layer's
   landing and evenness are right. Turns a sweep are rounded to the nearest thousandth, halves up.
   The exit code that's chosen is 0 if a ratio is accepted, and 1 if none is.
-- Judging and ranking always come to an end, and examining one pair can't crash, memory allowing.
+- Ranking, examining one pair and wording their reports always come to an end, and can't crash,
+  memory allowing.
 
 Where the proofs stop:
 - They take the reel to be as NOTES.md describes it, and look at the spool's angle in whole teeth.
@@ -110,7 +111,6 @@ Where the proofs stop:
 - They end at the sentences and cells named above. The other cells, including the text of the gaps
   and repeats, are only tested. So are the line that names the best choice, which rows and sections
   are printed, the layout, writing the output and passing on the exit code.
-- Elsewhere, overflow is checked at run time wherever the compiler hasn't ruled it out.
 
 The tests compare the command's whole output and exit code with those of a model that turns the
 gears a tooth at a time, and moves the guide between the flanges. That mostly covers up to 120 teeth

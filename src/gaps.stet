@@ -155,6 +155,7 @@ pub spec fn real_evenness(gears: Gears, sweeps: Int) -> Int {
 // The least that it is after any sweep up to this one.
 pub spec fn lowest_evenness(gears: Gears, sweeps: Int) -> Int {
   claim sweeps < 1 or result <= real_evenness(gears, sweeps)
+  claim 0 <= result <= 1000
 
   if sweeps <= 1 { return real_evenness(gears, 1) }
   min(lowest_evenness(gears, sweeps - 1), real_evenness(gears, sweeps))

@@ -3,12 +3,14 @@ part proofs/same_ratio, proofs/shortlist
 
 import ./fraction { Approach, is_first_return }
 import ./gaps { Percent }
-import ./gears { Gears, Sweeps, Teeth, distance, position, position_scales, same_ratio }
+import ./gears { Gears, Sweeps, Teeth, distance, max_count, position, position_scales, same_ratio }
 import ./lay { Design, clash, is_first_clash, keeps_clear }
 
 pub type Top = Int where it >= 1, "has to be at least 1"
 
-pub data Choice { gears: Gears, clash: Sweeps?, evenness: Percent, repeat: Approach }
+type Evenness = Percent where 0 <= it <= 100
+
+pub data Choice { gears: Gears, clash: Sweeps?, evenness: Evenness, repeat: Approach }
 
 pub data Ranking { pairs: Int, accepted_pairs: Int, best: List<Choice> }
 
@@ -74,6 +76,7 @@ pub spec fn is_best(design: Design, counts: [Teeth], pick: Gears) -> Bool {
 
 // The `top` best ratios from these tooth counts, none of which should be given twice.
 pub fn rank(design: Design, counts: [Teeth], top: Top) -> Ranking {
+  require counts.size <= max_count
   claim every choice in result.best {
     can_make(counts, choice.gears) and is_judged_fairly(design, choice)
   }
@@ -104,15 +107,20 @@ pub fn rank(design: Design, counts: [Teeth], top: Top) -> Ranking {
   claim result.accepted_pairs
     == counts.sum(guide => counts.count(spool => accepts(design, guide, spool)))
 
+  claim never panics
+
   var best = List<Choice>(), pairs = 0, accepted_pairs = 0
   for guide_at, guide in counts {
     invariant every choice in best {
       can_make(counts, choice.gears) and is_judged_fairly(design, choice)
     }
 
+    invariant 0 <= accepted_pairs <= pairs <= guide_at * max_count
+
     spec earlier_pairs = pairs
     spec earlier_accepted = accepted_pairs
     for spool_at, spool in counts {
+      invariant 0 <= accepted_pairs <= pairs <= earlier_pairs + spool_at
       invariant pairs == earlier_pairs + counts[..spool_at].count(smaller => smaller <= guide)
       invariant accepted_pairs
         == earlier_accepted + counts[..spool_at].count(smaller => accepts(design, guide, smaller))
