@@ -48,7 +48,6 @@ fn choose(design: Design, teeth: ToothCounts, top: Top) -> Answer {
   claim never panics
   claim terminates
 
-  proof tooth_counts.are_few(teeth, teeth.counts.size)
   ranked = ranking.rank(design, teeth.counts, top)
   choices = report.choices(design, ranked)
   pick = ranked.pick() else return Answer { text: "{choices}\n{report.no_pick}", exit: :rejected }

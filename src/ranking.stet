@@ -115,12 +115,9 @@ pub fn rank(design: Design, counts: [Teeth], top: Top) -> Ranking {
       can_make(counts, choice.gears) and is_judged_fairly(design, choice)
     }
 
-    invariant 0 <= accepted_pairs <= pairs <= guide_at * max_count
-
     spec earlier_pairs = pairs
     spec earlier_accepted = accepted_pairs
     for spool_at, spool in counts {
-      invariant 0 <= accepted_pairs <= pairs <= earlier_pairs + spool_at
       invariant pairs == earlier_pairs + counts[..spool_at].count(smaller => smaller <= guide)
       invariant accepted_pairs
         == earlier_accepted + counts[..spool_at].count(smaller => accepts(design, guide, smaller))

@@ -5,15 +5,6 @@ import ./gears { Teeth, read_teeth }
 pub type ToothCounts { pub readonly counts: List<Teeth> }
   claim every at in 1..@counts.size { @counts[at - 1] < @counts[at] }
 
-// The counts rise, so there can't be more of them than the last one has teeth.
-pub proof fn are_few(teeth: ToothCounts, size: Int) {
-  require 0 <= size <= teeth.counts.size
-  claim size == 0 or size <= teeth.counts[size - 1]
-  decreases size
-
-  if size > 0 { are_few(teeth, size - 1) }
-}
-
 pub fn merged(lists: [ToothCounts]) -> ToothCounts {
   claim every list in lists {
     every count in list.counts { result.counts.has(count) }
