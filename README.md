@@ -98,9 +98,9 @@ Proved, for all the gears and spools that the command takes:
 - **The recommendation.** It keeps the clearance, and no ratio that does is more even. "No ratio
   keeps the clearance" is the answer if, and only if, that's true.
 - **The report.** The verdict's sentence has the right outcome, sweep and distance, and says
-  "exactly" only of an exact repeat. The cells for the closest passes, the verdict, and a layer's
-  landing and evenness are right. Turns a sweep are rounded to the nearest thousandth, halves up.
-  The exit code that's chosen is 0 if a ratio is accepted, and 1 if none is.
+  "exactly" only of an exact repeat. The cells for the closest passes, the repeat, the verdict, and
+  a layer's landing and evenness are right. Turns a sweep are rounded to the nearest thousandth,
+  halves up. The exit code that's chosen is 0 if a ratio is accepted, and 1 if none is.
 - Ranking, examining one pair and wording their reports always come to an end, and can't crash,
   memory allowing.
 
@@ -109,11 +109,11 @@ Where the proofs stop:
   Which gaps say `full width` is only tested.
 - They begin once the options are read. Parsing and the defaults are only tested.
 - They end at the sentences and cells named above. The other cells, including the text of the gaps
-  and repeats, are only tested. So are the line that names the best choice, which rows and sections
-  are printed, the layout, writing the output and passing on the exit code.
+  and the table of repeats, are only tested. So are the line that names the best choice, which rows
+  and sections are printed, the layout, writing the output and passing on the exit code.
 
 The tests compare the command's whole output and exit code with those of a model that turns the
 gears a tooth at a time, and moves the guide between the flanges. That mostly covers up to 120 teeth
 and 40 sweeps. The printed gaps are also compared with sorted passes for gears of any size, and in
-one case after a million sweeps. test/run.sh runs the built program on large inputs, and with output
-that can't be written.
+one case after a million sweeps. The printed exact repeat is checked for gears of any size too.
+test/run.sh runs the built program on large inputs, and with output that can't be written.

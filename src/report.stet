@@ -30,6 +30,7 @@ fn choice_row(design: Design, place: Int, choice: Choice) -> List<Text> {
     (result[6] == "accepted") == keeps_clear(design, choice.gears, design.sweeps)
   }
 
+  claim result[5] == "{choice.repeat.sweeps}"
   claim if choice.clash is some(first) { result[6] == "rejected at sweep {first}" }
 
   closest = gaps.closest_passes(choice.gears, design.sweeps)

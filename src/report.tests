@@ -102,3 +102,30 @@ test "the printed gaps are the real ones after very many sweeps" {
   expect prints_the_real_gaps(Gears { guide: 832_040, spool: 514_229 }, 300_000)
   expect prints_the_real_gaps(Gears { guide: 1_000_000, spool: 999_999 }, 1_000_000)
 }
+
+// The sweep and the turns in each row of the table of repeats.
+fn printed_repeats(gears: Gears) -> List<(Int, Int)> {
+  repeats(roomy, gears).lines()[2..].map(row => {
+    [sweep, turns, ..] = row.words().list() else panic("expected a sweep and its turns")
+    (number(sweep), number(turns))
+  })
+}
+
+test "the printed repeat is the ratio in lowest terms, for gears of any size" (gears: Gears) {
+  common = gears.guide.gcd(gears.spool)
+  expect printed_repeats(gears).last() == (gears.spool / common, gears.guide / common)
+}
+
+test "the longest continued fraction is printed in full, with all of its repeats" {
+  gears = Gears { guide: 832_040, spool: 514_229 }
+  expect expansion(gears) == "[1; {"1, ".repeat(26)}2]"
+
+  // Each near repeat is at a Fibonacci number of sweeps, after the next one's number of turns.
+  var expected = List<(Int, Int)>(), sweep = 1, turns = 2
+  while 2 * sweep < gears.spool {
+    expected.push((sweep, turns))
+    (sweep, turns) = (turns, sweep + turns)
+  }
+
+  expect printed_repeats(gears) == expected + [(514_229, 832_040)]
+}
