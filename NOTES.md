@@ -8,12 +8,23 @@ SPEC.md is a short brief. These are the readings that the program takes.
   as the outward ones.
 - **Does the last sweep count?** Yes. Pass 0 is where the line starts, and pass n is where sweep n
   leaves it, so n sweeps give n + 1 passes. A ratio that repeats at sweep 10 lays line on itself
-  within 10 sweeps.
+  within 10 sweeps. The alternative is to compare only the n passes that have been laid in full,
+  which would accept 13:10 for 10 sweeps.
 - **How is clearance measured?** Along the spool, from the center of one pass to the center of the
   next. The spec gives no diameter, so the slant of the line is left out. Measured square to the
   line, a gap is a little smaller: 2.5% for 1.6 turns a sweep on a spool 20 mm wide and 35 mm across.
+  On an arbor 10 mm across it's 22%, so line that just keeps the default clearance would overlap.
+  The alternative is an option for the diameter.
+- **Is clearance between centers or edges?** Centers, so a clearance below the line's thickness
+  accepts line that overlaps. The alternative is to add the thickness to it.
 - **What is the gear train?** One pair. The smaller gear turns with the spool, and one turn of the
   larger makes one sweep. The guide moves at a steady speed, and doesn't pause at the ends.
+  So ratios below one turn a sweep are never tried. With gears 21 and 55, 22 mm of travel and a
+  clearance of 1 mm, no ratio is accepted, although 21:55 would keep it. The alternative is to try
+  each pair both ways round.
+- **Does anything after the chosen sweeps count?** Only to break a tie. So with few sweeps, a simple
+  ratio can win: for 4 sweeps, `--teeth 12-60` gives 21:15, which repeats exactly at sweep 5. The
+  alternative is to rank a later repeat above evenness.
 - **What is a layer?** The line that one sweep lays.
 
 ## Rules that must always hold

@@ -56,7 +56,7 @@ To see one pair in the same detail, even one that's rejected:
 
 Lengths have up to three decimal places. Lengths, tooth counts and sweeps go up to a million, which
 keeps the arithmetic exact. Every pair is tried, so 1,000 tooth counts take about 0.1 s, and 10,000
-about 7 s.
+about 7 s. A million would take a day or so.
 
 It exits with 0 if a ratio is accepted, 1 if none is, 2 for a wrong option, 3 if the output can't
 be written, and 141 if its reader goes away.
@@ -95,8 +95,9 @@ Proved, for all the gears and spools that the command takes:
 - **Ranking.** The list is in the order given above, and has only gears from the counts that were
   read. Every ratio is listed once, with its smallest gears, unless the list is full of better
   ones. Both counts of pairs are right.
-- **The recommendation.** It keeps the clearance, and no ratio that does is more even. "No ratio
-  keeps the clearance" is the answer if, and only if, that's true.
+- **The recommendation.** It keeps the clearance, and no ratio that does is more even, to the 0.1%
+  that's printed. "No ratio keeps the clearance" is the answer if, and only if, that's true of
+  every pair with the larger gear on the guide.
 - **The report.** The verdict's sentence has the right outcome, sweep and distance, and says
   "exactly" only of an exact repeat. The cells for the closest passes, the repeat, the verdict, and
   a layer's landing and evenness are right. Turns a sweep are rounded to the nearest thousandth,
