@@ -40,8 +40,8 @@ spec fn go_the_same_way(gears: Gears, one: Int, other: Int) -> Bool {
     and (2 * max(one, other) <= gears.guide or 2 * min(one, other) >= gears.guide)
 }
 
-// Whether two passes that are this many teeth apart ever reach the same angle of the spool. With
-// more than half a sweep between them, one has turned back at the flange before the other begins.
+// Whether a pass gets across a gap of this many teeth, to lie beside the pass that begins there. If
+// the gap is more than half a sweep, it turns back at the flange first.
 pub fn lie_side_by_side(gears: Gears, teeth: Count) -> Bool { 2 * teeth <= gears.guide }
 
 // How far apart two passes lie along the spool, if they're this many teeth apart around it. The
