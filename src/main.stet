@@ -5,23 +5,24 @@ import ./lay { Design, Length }
 import ./ranking { Top }
 import ./report
 import ./tooth_counts { ToothCounts }
+import ./train { Train }
 
 // Picks a spool winding ratio whose turns fill the gaps evenly.
 data Options {
-  width: Length,             // the spool's width between its flanges
-  line: Length,              // the line's thickness
+  width: Length,  // the spool's width between its flanges
+  line: Length,  // the line's thickness
   teeth: List<ToothCounts>,  // the available tooth counts, such as 12-20,34,55
-  gears: Gears?,             // one pair to examine in place of --teeth, such as 55:21
-  clearance: Length?,        // the least distance between the centers of passes (--line by default)
-  sweeps: Sweeps = 10,       // how many sweeps, there and back, have to keep the clearance
-  top: Top = 10,             // how many ratios to list
+  gears: Train?,  // one train to examine in place of --teeth, such as 55:21 or 51:12,59:13
+  clearance: Length?,  // the least distance between the centers of passes (--line by default)
+  sweeps: Sweeps = 10,  // how many sweeps, there and back, have to keep the clearance
+  top: Top = 10,  // how many ratios to list
 } where 0 < line < width, "--line has to be more than 0, and less than --width"
 
 Options is cli.Cli {
   width as "--width MM",
   line as "--line MM",
   teeth as "--teeth LIST",
-  gears as "--gears GUIDE:SPOOL",
+  gears as "--gears TRAIN",
   clearance as "--clearance MM"
 }
 
@@ -54,13 +55,14 @@ fn choose(design: Design, teeth: ToothCounts, top: Top) -> Answer {
   Answer { text: "{choices}\n{report.recommendation(design, pick)}", exit: :accepted }
 }
 
-fn examine(design: Design, gears: Gears) -> Answer {
-  claim result.exit.code == if lay.keeps_clear(design, gears, design.sweeps) { 0 } else { 1 }
+fn examine(design: Design, train: Train) -> Answer {
+  claim result.exit.code
+    == if lay.keeps_clear(design, train.overall(), design.sweeps) { 0 } else { 1 }
   claim never panics
   claim terminates
 
-  exit: Exit = if lay.first_clash(design, gears) is none { :accepted } else { :rejected }
-  Answer { text: report.details(design, gears), exit }
+  exit: Exit = if lay.first_clash(design, train.overall()) is none { :accepted } else { :rejected }
+  Answer { text: report.details(design, train), exit }
 }
 
 // Prints the text, and returns `code` unless that fails.
@@ -88,7 +90,7 @@ fn main() -> u8 {
 
   answer = match (options.teeth, options.gears) {
     ([_, ..], none) => choose(design, tooth_counts.merged(options.teeth), options.top)
-    ([], some(gears)) => examine(design, gears)
+    ([], some(train)) => examine(design, train)
     else => return cli.report(cli.invalid("linelay", "give either --teeth or --gears"))
   }
 

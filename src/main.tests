@@ -2,13 +2,15 @@
 import server/scenarios { CommandResult, run_command }
 import ./gears { Teeth }
 import ./lay { Millimeters }
-import ./model { FewSweeps, FewTeeth, SmallGear, SmallTop, gears_of }
+import ./model { FewSweeps, FewTeeth, SmallGear, SmallTop, TinyGear, gears_of }
 import ./model_report
 
 fn with_tool(scene: fn()) { scenarios.run(main, autostart: false, scene) }
 
 // Runs the command for a spool on which the guide travels 22 mm.
 fn run(arguments: Str) -> CommandResult { run_command("--width 22.25 --line 0.25 {arguments}") }
+
+fn run_22(arguments: Str) -> CommandResult { run_command("--width 22 --line 0.28 {arguments}") }
 
 fn refusal(message: Str) -> CommandResult {
   CommandResult { exit_code: 2, stderr: "linelay: {message} (see --help)\n" }
@@ -85,9 +87,11 @@ test "a number that's out of range is refused" with scenarios {
       == refusal("--clearance: has to be from 0 to 1000000 mm")
     expect run("--gears 55:21 --sweeps {each(0, 1_000_001)}")
       == refusal("--sweeps: has to be from 1 to 1000000")
-    expect run("--gears 21:55") == refusal(
-      "--gears has to be two tooth counts from 1 to 1000000, the larger first, as in 55:21"
-    )
+    expect run("--gears {each("21:55", "55:21,", "2:1,2:1,2:1,2:1", "1001:1000,1000:999")}")
+      == refusal(
+        "--gears has to be one to three pairs of tooth counts, as in 55:21 or 51:12,59:13. "
+          + "The larger of each comes first, and those can't multiply to more than 1000000"
+      )
   })
 }
 
@@ -154,13 +158,13 @@ test "--help lists the options" with scenarios {
   stdout = """
     usage: linelay [options]
     Picks a spool winding ratio whose turns fill the gaps evenly.
-      --width MM           the spool's width between its flanges (required)
-      --line MM            the line's thickness (required)
-      --teeth LIST         the available tooth counts, such as 12-20,34,55 (can be repeated)
-      --gears GUIDE:SPOOL  one pair to examine in place of --teeth, such as 55:21
-      --clearance MM       the least distance between the centers of passes (--line by default)
-      --sweeps N           how many sweeps, there and back, have to keep the clearance (10 by default)
-      --top N              how many ratios to list (10 by default)
+      --width MM      the spool's width between its flanges (required)
+      --line MM       the line's thickness (required)
+      --teeth LIST    the available tooth counts, such as 12-20,34,55 (can be repeated)
+      --gears TRAIN   one train to examine in place of --teeth, such as 55:21 or 51:12,59:13
+      --clearance MM  the least distance between the centers of passes (--line by default)
+      --sweeps N      how many sweeps, there and back, have to keep the clearance (10 by default)
+      --top N         how many ratios to list (10 by default)
       -h, --help
 
     """
@@ -195,10 +199,10 @@ fn Asked.options(self) -> Text {
   text
 }
 
-fn expect_report_of_pair(asked: Asked, gears: Gears) {
-  expect run_command("{asked.options()} --gears {gears.guide}:{gears.spool}") == CommandResult {
-    exit_code: if model.first_clash(asked.design(), gears) is none { 0 } else { 1 },
-    stdout: model_report.of_pair(asked.design(), gears),
+fn expect_report_of_train(asked: Asked, stages: [Gears]) {
+  expect run_command("{asked.options()} --gears {model.name(stages)}") == CommandResult {
+    exit_code: if model.first_clash(asked.design(), model.overall(stages)) is none { 0 } else { 1 },
+    stdout: model_report.of_train(asked.design(), stages),
   }
 }
 
@@ -215,7 +219,17 @@ fn expect_report_of_counts(asked: Asked, lists: [List<Teeth>], top: SmallTop?) {
 
 test "a pair's whole report is the model's" (asked: Asked, one: FewTeeth, other: FewTeeth)
     with scenarios {
-  with_tool(() => expect_report_of_pair(asked, gears_of(one, other)))
+  with_tool(() => expect_report_of_train(asked, [gears_of(one, other)]))
+}
+
+test "a train's whole report is the model's" (
+  asked: Asked,
+  counts: [(TinyGear, TinyGear); 3],
+  has_three: Bool,
+) with scenarios {
+  stages =
+    counts.first_items(if has_three { 3 } else { 2 }).map(((one, other)) => gears_of(one, other))
+  with_tool(() => expect_report_of_train(asked, stages))
 }
 
 test "a ranking's whole report is the model's" (
@@ -256,11 +270,40 @@ test "ten ratios are listed unless --top is given, with the rejected ones last" 
 
 test "a long table of repeats is the model's" with scenarios {
   asked = Asked { line: 25, spare: 2200, clearance: none, sweeps: 40 }
-  with_tool(() => expect_report_of_pair(asked, Gears { guide: 1597, spool: 610 }))
+  with_tool(() => expect_report_of_train(asked, [Gears { guide: 1597, spool: 610 }]))
 }
 
 test "large counts of pairs have commas" with scenarios {
   with_tool(() => {
     expect run("--teeth 1-50 --clearance 0").stdout.contains("Accepted 1,275 of 1,275 gear pairs.")
+  })
+}
+
+test "a train is judged as the products of its stages" with scenarios {
+  stdout = """
+    Spool 22 mm wide, line 0.28 mm thick, clearance 0.28 mm, 5 sweeps
+
+    Gears 59:13,51:12 make 19.288 turns a sweep, or [19; 3, 2, 7].
+    Accepted: the closest passes are 0.303 mm apart.
+
+    Repeats, in fractions of a turn (and along the spool):
+    sweep  turns  misses the start by
+        1     19  45/156 (0.649 mm)
+        3     58  21/156 (0.303 mm)
+        7    135  3/156 (0.043 mm)
+       52   1003  nothing: the pattern repeats exactly
+
+    Gaps between passes as the layers build up:
+    sweep  lands at  evenness  gaps
+        1    45/156     40.5%  1 x 45/156 (0.649 mm) + 1 x 111/156 (1.602 mm)
+        2    90/156     68.1%  2 x 45/156 (0.649 mm) + 1 x 66/156 (0.952 mm)
+        3   135/156     46.6%  1 x 21/156 (0.303 mm) + 3 x 45/156 (0.649 mm)
+        4    24/156     46.6%  2 x 21/156 (0.303 mm) + 1 x 24/156 (0.346 mm) + 2 x 45/156 (0.649 mm)
+        5    69/156     46.6%  3 x 21/156 (0.303 mm) + 2 x 24/156 (0.346 mm) + 1 x 45/156 (0.649 mm)
+
+    """
+
+  with_tool(() => {
+    expect run_22("--gears 59:13,51:12 --sweeps 5") == CommandResult { stdout }
   })
 }

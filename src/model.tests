@@ -6,10 +6,22 @@ import ./lay { Design, Millimeters }
 pub type FewTeeth = Int where 1 <= it <= 120
 pub type FewSweeps = Int where 1 <= it <= 40
 pub type SmallGear = Int where 1 <= it <= 30
+pub type TinyGear = Int where 1 <= it <= 9
 pub type SmallTop = Int where 1 <= it <= 12
 
 pub fn gears_of(one: FewTeeth, other: FewTeeth) -> Gears {
   Gears { guide: max(one, other), spool: min(one, other) }
+}
+
+// A train is judged as the one pair whose counts are the products.
+pub fn overall(stages: [Gears]) -> Gears {
+  var guide = 1, spool = 1
+  for stage in stages { (guide, spool) = (guide * stage.guide, spool * stage.spool) }
+  Gears { guide, spool }
+}
+
+pub fn name(stages: [Gears]) -> Text {
+  stages.map(stage => "{stage.guide}:{stage.spool}").join(",")
 }
 
 // Where passes 0 to `sweeps` begin, in teeth of the spool's gear.

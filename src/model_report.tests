@@ -4,7 +4,9 @@ import ./gears { Gears, Teeth }
 import ./lay { Design }
 import ./model
 
-pub fn of_pair(design: Design, gears: Gears) -> Text { heading(design) + details(design, gears) }
+pub fn of_train(design: Design, stages: [Gears]) -> Text {
+  heading(design) + details(design, stages)
+}
 
 pub fn of_counts(design: Design, counts: [Teeth], top: Int) -> Text {
   ratios = model.ranking(design, counts)
@@ -29,7 +31,7 @@ pub fn of_counts(design: Design, counts: [Teeth], top: Int) -> Text {
   ending = if accepted == 0 {
     "No ratio keeps the clearance. Try fewer sweeps, less clearance or other gears.\n"
   } else {
-    "The best choice is {ratios[0].guide}:{ratios[0].spool}.\n" + details(design, ratios[0])
+    "The best choice is {ratios[0].guide}:{ratios[0].spool}.\n" + details(design, [ratios[0]])
   }
 
   heading(design)
@@ -47,8 +49,9 @@ fn heading(design: Design) -> Text {
     + "{design.sweeps} {if design.sweeps == 1 { "sweep" } else { "sweeps" }}\n\n"
 }
 
-fn details(design: Design, gears: Gears) -> Text {
-  "Gears {gears.guide}:{gears.spool} make {turns(gears)} turns a sweep, or {expansion(gears)}.\n"
+fn details(design: Design, stages: [Gears]) -> Text {
+  gears = model.overall(stages)
+  "Gears {model.name(stages)} make {turns(gears)} turns a sweep, or {expansion(gears)}.\n"
     + "{verdict(design, gears)}\n\n{repeats(design, gears)}\n{layers(design, gears)}"
 }
 

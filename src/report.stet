@@ -6,6 +6,7 @@ import ./gaps
 import ./gears { Gears, Sweeps, distance, position }
 import ./lay { Design, is_first_clash, keeps_clear }
 import ./ranking { Choice, Ranking }
+import ./train { Train }
 
 pub fn heading(design: Design) -> Text {
   "Spool {short(design.width)} mm wide, line {short(design.line)} mm thick, "
@@ -47,15 +48,16 @@ fn choice_row(design: Design, place: Int, choice: Choice) -> List<Text> {
 }
 
 pub fn recommendation(design: Design, pick: Gears) -> Text {
-  "The best choice is {pick}.\n{details(design, pick)}"
+  "The best choice is {pick}.\n{details(design, Train { first: pick })}"
 }
 
 pub const no_pick =
   "No ratio keeps the clearance. Try fewer sweeps, less clearance or other gears.\n"
 
-// All about one pair of gears.
-pub fn details(design: Design, gears: Gears) -> Text {
-  [summary(design, gears), repeats(design, gears), layers(design, gears)].join("\n")
+// All about one train.
+pub fn details(design: Design, train: Train) -> Text {
+  gears = train.overall()
+  [summary(design, train), repeats(design, gears), layers(design, gears)].join("\n")
 }
 
 fn short(length: lay.Length) -> Text { length.text().without_trailing_zeros() }
@@ -74,8 +76,9 @@ fn expansion(gears: Gears) -> Text {
   if terms.size == 1 { "[{terms[0]}]" } else { "[{terms[0]}; {terms[1..].join(", ")}]" }
 }
 
-fn summary(design: Design, gears: Gears) -> Text {
-  "Gears {gears} make {turns_per_sweep(gears)} turns a sweep, or {expansion(gears)}.\n"
+fn summary(design: Design, train: Train) -> Text {
+  gears = train.overall()
+  "Gears {train} make {turns_per_sweep(gears)} turns a sweep, or {expansion(gears)}.\n"
     + "{verdict(design, gears)}\n"
 }
 

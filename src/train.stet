@@ -1,0 +1,47 @@
+// One to three pairs of gears in a row, which lay line as a single pair would.
+import ./gears { Gears, max_count }
+
+// The stages, in order. A search chooses `first` and `second`, after any that the reel already has.
+pub data Train { fixed: Gears? = none, first: Gears, second: Gears? = none }
+  where guide_product(fixed, first, second) <= max_count
+
+fn guide_product(fixed: Gears?, first: Gears, second: Gears?) -> Int {
+  (fixed?.guide else 1) * first.guide * (second?.guide else 1)
+}
+
+// The one pair that the train is judged as. It isn't reduced, so gaps are counted in its teeth.
+pub fn Train.overall(self) -> Gears {
+  Gears {
+    guide: guide_product(@fixed, @first, @second),
+    spool: (@fixed?.spool else 1) * @first.spool * (@second?.spool else 1),
+  }
+}
+
+pub Train is Shown {
+  fn text(self) -> Text {
+    var text = if @fixed is some(fixed) { "{fixed},{@first}" } else { "{@first}" }
+    if @second is some(second) { text.add(",{second}") }
+    text
+  }
+}
+
+pub Train is FromText {
+  misfit = "has to be one to three pairs of tooth counts, as in 55:21 or 51:12,59:13. "
+    + "The larger of each comes first, and those can't multiply to more than 1000000"
+
+  fn read(text: Str) -> Train? {
+    var stages = List<Gears>()
+    for stage in text.split(',') { stages.push(try Gears.read(stage)) }
+    match stages {
+      [first] => checked(none, first, none)
+      [first, second] => checked(none, first, second)
+      [fixed, first, second] => checked(fixed, first, second)
+      else => none
+    }
+  }
+}
+
+fn checked(fixed: Gears?, first: Gears, second: Gears?) -> Train? {
+  if guide_product(fixed, first, second) > max_count { return none }
+  Train { fixed, first, second }
+}
