@@ -4,8 +4,10 @@ import ./gears { Gears, Sweeps }
 import ./lay { Design, Length }
 import ./ranking { Top }
 import ./report
+import ./search { Search }
 import ./tooth_counts { ToothCounts }
 import ./train { Train }
+import ./turns { TurnsRange }
 
 // Picks a spool winding ratio whose turns fill the gaps evenly.
 data Options {
@@ -13,16 +15,20 @@ data Options {
   line: Length,  // the line's thickness
   teeth: List<ToothCounts>,  // the available tooth counts, such as 12-20,34,55
   gears: Train?,  // one train to examine in place of --teeth, such as 55:21 or 51:12,59:13
+  turns: TurnsRange?,  // keep only gears that make this many turns a sweep, such as 18-20
   clearance: Length?,  // the least distance between the centers of passes (--line by default)
   sweeps: Sweeps = 10,  // how many sweeps, there and back, have to keep the clearance
   top: Top = 10,  // how many ratios to list
-} where 0 < line < width, "--line has to be more than 0, and less than --width"
+}
+  where 0 < line < width, "--line has to be more than 0, and less than --width",
+    gears is none or turns is none, "--turns can't be given with --gears"
 
 Options is cli.Cli {
   width as "--width MM",
   line as "--line MM",
   teeth as "--teeth LIST",
   gears as "--gears TRAIN",
+  turns as "--turns LOW-HIGH",
   clearance as "--clearance MM"
 }
 
@@ -35,13 +41,17 @@ table Exit    | code: u8 {
 
 data Answer { text: Text, exit: Exit }
 
-fn choose(design: Design, teeth: ToothCounts, top: Top) -> Answer {
-  claim result.exit.code == if ranking.rejects_all(design, teeth.counts) { 1 } else { 0 }
-  claim if ranking.rejects_all(design, teeth.counts) {
-    result.text.ends_with(report.no_pick)
+fn choose(design: Design, search: Search, top: Top) -> Answer {
+  claim result.exit.code == if ranking.rejects_all(design, search) { 1 } else { 0 }
+  claim if ranking.rejects_all(design, search) {
+    if search.turns is some(turns) and every gears: Gears { not search.allows(gears) } {
+      result.text == report.none_in_range(turns)
+    } else {
+      result.text.ends_with(report.no_pick)
+    }
   } else {
     any pick: Gears {
-      ranking.is_best(design, teeth.counts, pick)
+      ranking.is_best(design, search, pick)
         and result.text.ends_with(report.recommendation(design, pick))
     }
   }
@@ -49,8 +59,12 @@ fn choose(design: Design, teeth: ToothCounts, top: Top) -> Answer {
   claim never panics
   claim terminates
 
-  ranked = ranking.rank(design, teeth.counts, top)
-  choices = report.choices(design, ranked)
+  ranked = ranking.rank(design, search, top)
+  if ranked.best.is_empty() and search.turns is some(turns) {
+    return Answer { text: report.none_in_range(turns), exit: :rejected }
+  }
+
+  choices = report.choices(design, search, ranked)
   pick = ranked.pick() else return Answer { text: "{choices}\n{report.no_pick}", exit: :rejected }
   Answer { text: "{choices}\n{report.recommendation(design, pick)}", exit: :accepted }
 }
@@ -89,7 +103,10 @@ fn main() -> u8 {
   }
 
   answer = match (options.teeth, options.gears) {
-    ([_, ..], none) => choose(design, tooth_counts.merged(options.teeth), options.top)
+    ([_, ..], none) => {
+      search = Search { teeth: tooth_counts.merged(options.teeth), turns: options.turns }
+      choose(design, search, options.top)
+    }
     ([], some(train)) => examine(design, train)
     else => return cli.report(cli.invalid("linelay", "give either --teeth or --gears"))
   }

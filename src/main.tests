@@ -2,7 +2,7 @@
 import server/scenarios { CommandResult, run_command }
 import ./gears { Teeth }
 import ./lay { Millimeters }
-import ./model { FewSweeps, FewTeeth, SmallGear, SmallTop, TinyGear, gears_of }
+import ./model { FewSweeps, FewTeeth, Request, SmallGear, SmallTop, TinyGear, gears_of }
 import ./model_report
 
 fn with_tool(scene: fn()) { scenarios.run(main, autostart: false, scene) }
@@ -158,13 +158,14 @@ test "--help lists the options" with scenarios {
   stdout = """
     usage: linelay [options]
     Picks a spool winding ratio whose turns fill the gaps evenly.
-      --width MM      the spool's width between its flanges (required)
-      --line MM       the line's thickness (required)
-      --teeth LIST    the available tooth counts, such as 12-20,34,55 (can be repeated)
-      --gears TRAIN   one train to examine in place of --teeth, such as 55:21 or 51:12,59:13
-      --clearance MM  the least distance between the centers of passes (--line by default)
-      --sweeps N      how many sweeps, there and back, have to keep the clearance (10 by default)
-      --top N         how many ratios to list (10 by default)
+      --width MM        the spool's width between its flanges (required)
+      --line MM         the line's thickness (required)
+      --teeth LIST      the available tooth counts, such as 12-20,34,55 (can be repeated)
+      --gears TRAIN     one train to examine in place of --teeth, such as 55:21 or 51:12,59:13
+      --turns LOW-HIGH  keep only gears that make this many turns a sweep, such as 18-20
+      --clearance MM    the least distance between the centers of passes (--line by default)
+      --sweeps N        how many sweeps, there and back, have to keep the clearance (10 by default)
+      --top N           how many ratios to list (10 by default)
       -h, --help
 
     """
@@ -210,10 +211,23 @@ fn expect_report_of_train(asked: Asked, stages: [Gears]) {
 fn expect_report_of_counts(asked: Asked, lists: [List<Teeth>], top: SmallTop?) {
   counts = Set.of(lists.flat_map(list => list)).keys()
   teeth = lists.map(list => "--teeth {list.map(count => "{count}").join(",")}").join(" ")
+  expect_report(asked, teeth, Request { counts }, top)
+}
+
+fn expect_report_of_request(asked: Asked, request: Request, top: SmallTop?) {
+  var options = "--teeth {request.counts.map(count => "{count}").join(",")}"
+  if request.turns is some((low, high)) {
+    options.add(" --turns {F64(low) / 1000.0}-{F64(high) / 1000.0}")
+  }
+
+  expect_report(asked, options, request, top)
+}
+
+fn expect_report(asked: Asked, options: Str, request: Request, top: SmallTop?) {
   top_option = top.map(rows => " --top {rows}") else ""
-  expect run_command("{asked.options()} {teeth}{top_option}") == CommandResult {
-    exit_code: if model.accepted_pairs(asked.design(), counts) > 0 { 0 } else { 1 },
-    stdout: model_report.of_counts(asked.design(), counts, top else 10),
+  expect run_command("{asked.options()} {options}{top_option}") == CommandResult {
+    exit_code: if model.accepted(asked.design(), request) > 0 { 0 } else { 1 },
+    stdout: model_report.of_request(asked.design(), request, top else 10),
   }
 }
 
@@ -305,5 +319,94 @@ test "a train is judged as the products of its stages" with scenarios {
 
   with_tool(() => {
     expect run_22("--gears 59:13,51:12 --sweeps 5") == CommandResult { stdout }
+  })
+}
+
+test "--turns keeps only the pairs whose exact ratio is in range" with scenarios {
+  stdout = """
+    Spool 22.25 mm wide, line 0.25 mm thick, clearance 0.25 mm, 3 sweeps
+
+    Accepted 1 of 2 gear pairs with 2.5 to 2.619 turns a sweep. Each ratio is listed once, with its smallest gears:
+    rank  gears  turns  evenness   closest  repeat  verdict              continued fraction
+       1  34:13  2.615     40.0%  2.588 mm      13  accepted             [2; 1, 1, 1, 1, 2]
+       2  55:22  2.500      0.0%  0.000 mm       2  rejected at sweep 2  [2; 2]
+
+    The best choice is 34:13.
+    Gears 34:13 make 2.615 turns a sweep, or [2; 1, 1, 1, 1, 2].
+    Accepted: the closest passes are 2.588 mm apart.
+
+    Repeats, in fractions of a turn (and along the spool):
+    sweep  turns  misses the start by
+        1      3  5/13 (6.470 mm)
+        2      5  3/13 (3.882 mm)
+        3      8  2/13 (2.588 mm)
+        5     13  1/13 (1.294 mm)
+       13     34  nothing: the pattern repeats exactly
+
+    Gaps between passes as the layers build up:
+    sweep  lands at  evenness  gaps
+        1      8/13     62.5%  1 x 5/13 (6.470 mm) + 1 x 8/13 (10.352 mm)
+        2      3/13     60.0%  1 x 3/13 (3.882 mm) + 2 x 5/13 (6.470 mm)
+        3     11/13     40.0%  1 x 2/13 (2.588 mm) + 2 x 3/13 (3.882 mm) + 1 x 5/13 (6.470 mm)
+
+    """
+
+  with_tool(() => {
+    expect run("--teeth 13,21,22,34,55 --turns 2.5-2.619 --sweeps 3") == CommandResult { stdout }
+  })
+}
+
+test "one line says that nothing is in range" with scenarios {
+  stdout = """
+    Spool 22 mm wide, line 0.28 mm thick, clearance 0.28 mm, 10 sweeps
+
+    No gears make 5.001 to 20.5 turns a sweep.
+
+    """
+
+  with_tool(() => {
+    expect run_22("--teeth 12-60 --turns 5.001-20.50") == CommandResult { exit_code: 1, stdout }
+  })
+}
+
+type Nudge = Int where -1 <= it <= 1
+
+// Returns a range whose ends are at these ratios or a thousandth off, where a slip would show.
+fn range_near(ends: [(Gears, Nudge)]) -> (Int, Int) {
+  limits =
+    ends.map(((gears, nudge)) => max(1000 * gears.guide / gears.spool + nudge, 1000)).sorted()
+  (limits[0], limits[limits.size - 1])
+}
+
+test "the report of a range is the model's" (
+  asked: Asked,
+  given: [SmallGear; 6],
+  ends: [(u8, Nudge); 2],
+  top: SmallTop?,
+) with scenarios {
+  counts = Set.of(given.map(count => Teeth(count))).keys()
+  pairs = model.pairs(Request { counts })
+  turns = range_near(ends.map(((at, nudge)) => (pairs[at % pairs.size], nudge)))
+  with_tool(() => expect_report_of_request(asked, Request { counts, turns }, top))
+}
+
+test "a malformed --turns is refused" with scenarios {
+  with_tool(() => {
+    expect run("--teeth 21,55 --turns {each("2", "3-2", "0.5-2", "1-2.0001", "-2")}") == refusal(
+      "--turns has to be two numbers from 1 to 1000000 with at most 3 decimal places, "
+        + "the lower first, as in 18-20.5"
+    )
+  })
+}
+
+test "the options of a search are refused with --gears" with scenarios {
+  with_tool(() => {
+    expect run_22("--gears 55:34 --turns 1-2") == refusal("--turns can't be given with --gears")
+  })
+}
+
+test "the last of a search's repeated options counts" with scenarios {
+  with_tool(() => {
+    expect run("--teeth 12-20 --turns 7-8 --turns 1-1.5") == run("--teeth 12-20 --turns 1-1.5")
   })
 }

@@ -122,14 +122,28 @@ pub fn first_clash(design: Design, gears: Gears) -> Int? {
   closest_line(design, gears)[1..].find_where(apart => apart < design.clearance).map(at => at + 1)
 }
 
-// Ranks as README.md says, with every ratio in memory at once.
-pub fn ranking(design: Design, counts: [Teeth]) -> List<Gears> {
-  var ratios = List<Gears>()
-  for guide in counts.sorted() {
-    for spool in counts.filter(spool => spool <= guide) {
-      if ratios.any(seen => seen.guide * spool == seen.spool * guide) { continue }
-      ratios.push(Gears { guide, spool })
+// What the designer has, and wants. The turns are in thousandths.
+pub data Request { counts: List<Teeth>, turns: (Int, Int)? = none }
+
+// Every pair that's in range.
+pub fn pairs(request: Request) -> List<Gears> {
+  var found = List<Gears>()
+  for guide in request.counts.sorted() {
+    for spool in request.counts.filter(spool => spool <= guide) {
+      found.push(Gears { guide, spool })
     }
+  }
+
+  (low, high) = request.turns else return found
+  found.filter(gears => F64(low) <= F64(1000 * gears.guide) / F64(gears.spool) <= F64(high))
+}
+
+// Ranks as README.md says, with every ratio in memory at once.
+pub fn ranking(design: Design, request: Request) -> List<Gears> {
+  var ratios = List<Gears>()
+  for gears in pairs(request) {
+    if ratios.any(seen => seen.guide * gears.spool == seen.spool * gears.guide) { continue }
+    ratios.push(gears)
   }
 
   ratios.sorted_by(gears => {
@@ -139,8 +153,6 @@ pub fn ranking(design: Design, counts: [Teeth]) -> List<Gears> {
   })
 }
 
-pub fn accepted_pairs(design: Design, counts: [Teeth]) -> Int {
-  counts.sum(guide => counts.count(spool => {
-    spool <= guide and first_clash(design, Gears { guide, spool }) is none
-  }))
+pub fn accepted(design: Design, request: Request) -> Int {
+  pairs(request).count(gears => first_clash(design, gears) is none)
 }

@@ -1,15 +1,21 @@
 // What the command should print, worked out from the model alone.
 import unicode
-import ./gears { Gears, Teeth }
+import ./gears { Gears }
 import ./lay { Design }
-import ./model
+import ./model { Request }
 
 pub fn of_train(design: Design, stages: [Gears]) -> Text {
   heading(design) + details(design, stages)
 }
 
-pub fn of_counts(design: Design, counts: [Teeth], top: Int) -> Text {
-  ratios = model.ranking(design, counts)
+pub fn of_request(design: Design, request: Request, top: Int) -> Text {
+  range =
+    request.turns.map(((low, high)) => "{F64(low) / 1000.0} to {F64(high) / 1000.0} turns a sweep")
+  ratios = model.ranking(design, request)
+  if ratios.is_empty() {
+    return heading(design) + "No gears make {range else panic("any count makes a pair")}.\n"
+  }
+
   var rows: List<List<Text>> = [
     ["rank", "gears", "turns", "evenness", "closest", "repeat", "verdict", "continued fraction"],
   ]
@@ -26,8 +32,8 @@ pub fn of_counts(design: Design, counts: [Teeth], top: Int) -> Text {
     ])
   }
 
-  accepted = model.accepted_pairs(design, counts)
-  pairs = counts.size * (counts.size + 1) / 2
+  accepted = model.accepted(design, request)
+  pairs = model.pairs(request).size
   ending = if accepted == 0 {
     "No ratio keeps the clearance. Try fewer sweeps, less clearance or other gears.\n"
   } else {
@@ -35,8 +41,9 @@ pub fn of_counts(design: Design, counts: [Teeth], top: Int) -> Text {
   }
 
   heading(design)
-    + "Accepted {accepted} of {pairs} {if pairs == 1 { "gear pair" } else { "gear pairs" }}. "
-    + "Each ratio is listed once, with its smallest gears:\n"
+    + "Accepted {accepted} of {pairs} {if pairs == 1 { "gear pair" } else { "gear pairs" }}"
+    + (range.map(text => " with {text}") else "")
+    + ". Each ratio is listed once, with its smallest gears:\n"
     + unicode.format_table(rows, [:right, :right, :right, :right, :right, :right])
     + "\n{ending}"
 }

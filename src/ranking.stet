@@ -3,8 +3,9 @@ part proofs/same_ratio, proofs/shortlist
 
 import ./fraction { Approach, is_first_return }
 import ./gaps { Percent }
-import ./gears { Gears, Sweeps, Teeth, distance, max_count, position, position_scales, same_ratio }
+import ./gears { Gears, Sweeps, Teeth, distance, position, position_scales, same_ratio }
 import ./lay { Design, clash, is_first_clash, keeps_clear }
+import ./search { Search }
 
 pub type Top = Int where it >= 1, "has to be at least 1"
 
@@ -50,35 +51,34 @@ spec fn is_in_order(choices: [Choice]) -> Bool {
   }
 }
 
-pub spec fn can_make(counts: [Teeth], gears: Gears) -> Bool {
-  counts.has(gears.guide) and counts.has(gears.spool)
+spec fn tries(search: Search, guide: Teeth, spool: Teeth) -> Bool {
+  spool <= guide and search.is_in_range(Gears { guide, spool })
 }
 
-spec fn accepts(design: Design, guide: Teeth, spool: Teeth) -> Bool {
-  spool <= guide and keeps_clear(design, Gears { guide, spool }, design.sweeps)
+spec fn accepts(design: Design, search: Search, guide: Teeth, spool: Teeth) -> Bool {
+  tries(search, guide, spool) and keeps_clear(design, Gears { guide, spool }, design.sweeps)
 }
 
-pub spec fn rejects_all(design: Design, counts: [Teeth]) -> Bool {
+pub spec fn rejects_all(design: Design, search: Search) -> Bool {
   every gears: Gears {
-    if can_make(counts, gears) { not keeps_clear(design, gears, design.sweeps) }
+    if search.allows(gears) { not keeps_clear(design, gears, design.sweeps) }
   }
 }
 
 // Whether the pick can be made and keeps the clearance, and no ratio that does is more even. This
 // doesn't depend on `beats`.
-pub spec fn is_best(design: Design, counts: [Teeth], pick: Gears) -> Bool {
-  can_make(counts, pick) and keeps_clear(design, pick, design.sweeps) and every rival: Gears {
-    if can_make(counts, rival) and keeps_clear(design, rival, design.sweeps) {
+pub spec fn is_best(design: Design, search: Search, pick: Gears) -> Bool {
+  search.allows(pick) and keeps_clear(design, pick, design.sweeps) and every rival: Gears {
+    if search.allows(rival) and keeps_clear(design, rival, design.sweeps) {
       gaps.lowest_evenness(rival, design.sweeps) <= gaps.lowest_evenness(pick, design.sweeps)
     }
   }
 }
 
-// The `top` best ratios from these tooth counts, none of which should be given twice.
-pub fn rank(design: Design, counts: [Teeth], top: Top) -> Ranking {
-  require counts.size <= max_count
+// The `top` best ratios that the search allows.
+pub fn rank(design: Design, search: Search, top: Top) -> Ranking {
   claim every choice in result.best {
-    can_make(counts, choice.gears) and is_judged_fairly(design, choice)
+    search.allows(choice.gears) and is_judged_fairly(design, choice)
   }
 
   claim result.best.size <= top and is_in_order(result.best)
@@ -91,7 +91,7 @@ pub fn rank(design: Design, counts: [Teeth], top: Top) -> Ranking {
 
   // Every ratio is listed with its smallest gears, unless the list is full of better ones.
   claim every gears: Gears {
-    if can_make(counts, gears) {
+    if search.allows(gears) {
       any choice in result.best {
         same_ratio(choice.gears, gears) and choice.gears.guide <= gears.guide
       } or (result.best.size == top and beats(result.best[top - 1], judge(design, gears)))
@@ -99,37 +99,44 @@ pub fn rank(design: Design, counts: [Teeth], top: Top) -> Ranking {
   }
 
   claim if result.pick() is some(pick) {
-    pick == result.best[0].gears and is_best(design, counts, pick)
+    pick == result.best[0].gears and is_best(design, search, pick)
   }
 
-  claim (result.pick() is none) == rejects_all(design, counts)
-  claim result.pairs == counts.sum(guide => counts.count(spool => spool <= guide))
-  claim result.accepted_pairs
-    == counts.sum(guide => counts.count(spool => accepts(design, guide, spool)))
+  claim (result.pick() is none) == rejects_all(design, search)
+  claim result.pairs == search.teeth.counts.sum(
+    guide => search.teeth.counts.count(spool => tries(search, guide, spool))
+  )
+  claim result.accepted_pairs == search.teeth.counts.sum(
+    guide => search.teeth.counts.count(spool => accepts(design, search, guide, spool))
+  )
 
   claim never panics
 
+  counts = search.teeth.counts
   var best = List<Choice>(), pairs = 0, accepted_pairs = 0
   for guide_at, guide in counts {
     invariant every choice in best {
-      can_make(counts, choice.gears) and is_judged_fairly(design, choice)
+      search.allows(choice.gears) and is_judged_fairly(design, choice)
     }
 
     spec earlier_pairs = pairs
     spec earlier_accepted = accepted_pairs
     for spool_at, spool in counts {
-      invariant pairs == earlier_pairs + counts[..spool_at].count(smaller => smaller <= guide)
+      invariant pairs
+        == earlier_pairs + counts[..spool_at].count(smaller => tries(search, guide, smaller))
       invariant accepted_pairs
-        == earlier_accepted + counts[..spool_at].count(smaller => accepts(design, guide, smaller))
+        == earlier_accepted
+          + counts[..spool_at].count(smaller => accepts(design, search, guide, smaller))
 
       invariant every gears: Gears {
-        if (counts[..guide_at].has(gears.guide) and counts.has(gears.spool))
-            or (gears.guide == guide and counts[..spool_at].has(gears.spool)) {
+        if search.allows(gears)
+            and (counts[..guide_at].has(gears.guide)
+              or (gears.guide == guide and counts[..spool_at].has(gears.spool))) {
           is_accounted_for(best, top, judge(design, gears))
         }
       }
 
-      if spool > guide { continue }
+      if spool > guide or not search.is_in_range(Gears { guide, spool }) { continue }
       choice = judge(design, Gears { guide, spool })
       pairs += 1
       if choice.clash is none { accepted_pairs += 1 }
@@ -147,7 +154,7 @@ pub fn rank(design: Design, counts: [Teeth], top: Top) -> Ranking {
   keep_best(edit best, top)
   proof no_ratio_twice(design, best)
   prove every gears: Gears {
-    if can_make(counts, gears) { has_its_due(design, best, top, judge(design, gears)) }
+    if search.allows(gears) { has_its_due(design, best, top, judge(design, gears)) }
   } by {
     gets_its_due(design, best, top, judge(design, gears))
   }

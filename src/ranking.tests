@@ -1,21 +1,27 @@
-import ./model { FewSweeps, SmallGear, SmallTop }
+import ./model { FewSweeps, Request, SmallGear, SmallTop }
+import ./tooth_counts { ToothCounts }
 
 fn design(clearance: lay.Length, sweeps: Sweeps) -> Design {
   Design { width: 22.25, line: 0.25, clearance, sweeps }
 }
 
+fn among(counts: [Teeth]) -> Search {
+  lists = counts.map(count => ToothCounts.read("{count}") else panic("a count is a list"))
+  Search { teeth: tooth_counts.merged(lists) }
+}
+
 fn names(ranking: Ranking) -> List<Text> { ranking.best.map(choice => "{choice.gears}") }
 
-expect rank(design(0.25, 10), [], 10) == Ranking { pairs: 0, accepted_pairs: 0, best: [] }
+expect rank(design(0.25, 10), among([]), 10) == Ranking { pairs: 0, accepted_pairs: 0, best: [] }
 
 test "an even ratio beats an uneven one, which beats a rejected one" {
   // 35:34 creeps around the spool, and 55:35 repeats at sweep 7.
-  ranking = rank(design(0.25, 10), [55, 34, 35], 3)
+  ranking = rank(design(0.25, 10), among([55, 34, 35]), 3)
   expect names(ranking) == ["55:34", "35:34", "55:35"]
 }
 
 test "a ratio is listed once, with its smallest gears" {
-  ranking = rank(design(0.25, 10), [40, 10, 20], 10)
+  ranking = rank(design(0.25, 10), among([40, 10, 20]), 10)
   expect names(ranking) == ["10:10", "20:10", "40:10"]
   expect ranking.pairs == 6 and ranking.accepted_pairs == 0
 }
@@ -28,16 +34,17 @@ test "the ranking is the model's" (
 ) {
   counts = Set.of(given.first_items(8).map(count => Teeth(count))).keys()
   asked = design(lay.Millimeters.units(10 * Int(hundredths)), sweeps)
-  ranking = rank(asked, counts, top)
-  expect ranking.best.map(choice => choice.gears) == model.ranking(asked, counts).first_items(top)
+  ranking = rank(asked, among(counts), top)
+  expect ranking.best.map(choice => choice.gears)
+    == model.ranking(asked, Request { counts }).first_items(top)
   expect ranking.pairs == counts.size * (counts.size + 1) / 2
-  expect ranking.accepted_pairs == model.accepted_pairs(asked, counts)
+  expect ranking.accepted_pairs == model.accepted(asked, Request { counts })
 }
 
 test "dropping choices along the way loses none of the best" {
   counts = List.filled_by(29, at => Teeth(12 + at))
   asked = design(0.9, 8)
   top = each(1, 7, 1000)
-  expect rank(asked, counts, top).best.map(choice => choice.gears)
-    == model.ranking(asked, counts).first_items(top)
+  expect rank(asked, among(counts), top).best.map(choice => choice.gears)
+    == model.ranking(asked, Request { counts }).first_items(top)
 }

@@ -6,20 +6,23 @@ import ./gaps
 import ./gears { Gears, Sweeps, distance, position }
 import ./lay { Design, is_first_clash, keeps_clear }
 import ./ranking { Choice, Ranking }
+import ./search { Search }
 import ./train { Train }
+import ./turns { Turns, TurnsRange }
 
 pub fn heading(design: Design) -> Text {
   "Spool {short(design.width)} mm wide, line {short(design.line)} mm thick, "
     + "clearance {short(design.clearance)} mm, {design.sweeps.with_noun("sweep")}\n"
 }
 
-pub fn choices(design: Design, ranking: Ranking) -> Text {
+pub fn choices(design: Design, search: Search, ranking: Ranking) -> Text {
   var rows: List<List<Text>> = [
     ["rank", "gears", "turns", "evenness", "closest", "repeat", "verdict", "continued fraction"],
   ]
   for at, choice in ranking.best { rows.push(choice_row(design, at + 1, choice)) }
 
-  "Accepted {ranking.accepted_pairs.with_commas()} of {ranking.pairs.with_noun("gear pair")}. "
+  range = search.turns.map(turns => " with {range_text(turns)}") else ""
+  "Accepted {ranking.accepted_pairs.with_commas()} of {ranking.pairs.with_noun("gear pair")}{range}. "
     + "Each ratio is listed once, with its smallest gears:\n"
     + unicode.format_table(rows, [:right, :right, :right, :right, :right, :right])
 }
@@ -54,15 +57,19 @@ pub fn recommendation(design: Design, pick: Gears) -> Text {
 pub const no_pick =
   "No ratio keeps the clearance. Try fewer sweeps, less clearance or other gears.\n"
 
+pub fn none_in_range(turns: TurnsRange) -> Text { "No gears make {range_text(turns)}.\n" }
+
 // All about one train.
 pub fn details(design: Design, train: Train) -> Text {
   gears = train.overall()
   [summary(design, train), repeats(design, gears), layers(design, gears)].join("\n")
 }
 
-fn short(length: lay.Length) -> Text { length.text().without_trailing_zeros() }
+fn short<D: Decimal>(number: D) -> Text { number.text().without_trailing_zeros() }
 
-type Turns = Decimal(3)
+fn range_text(turns: TurnsRange) -> Text {
+  "{short(turns.low)} to {short(turns.high)} turns a sweep"
+}
 
 fn turns_per_sweep(gears: Gears) -> Turns {
   // It's the nearest thousandth, and the higher one if two are as near.

@@ -1,4 +1,5 @@
 import ./model { FewSweeps, FewTeeth, gears_of }
+import ./tooth_counts { ToothCounts }
 
 expect expansion(Gears { guide: 60, spool: 20 }) == "[3]"
 expect expansion(Gears { guide: 415, spool: 93 }) == "[4; 2, 6, 7]"
@@ -21,7 +22,8 @@ test "a miss that rounds down to nothing isn't called exact" {
 }
 
 test "a rejected ratio's closest passes are those of all the chosen sweeps" {
-  choice = ranking.rank(roomy, [21, 55], 1).best[0]
+  teeth = ToothCounts.read("21,55") else panic("that's a list")
+  choice = ranking.rank(roomy, Search { teeth }, 1).best[0]
   expect choice_row(roomy, 1, choice)[..7]
     == ["1", "55:21", "2.619", "33.3%", "0.800 mm", "21", "rejected at sweep 3"]
 }

@@ -1,0 +1,36 @@
+// How many turns the spool should make in a sweep.
+import ./gears { Gears, max_count }
+
+pub type Turns = Decimal(3)
+pub type Limit = Turns where 1 <= it <= max_count
+
+pub data TurnsRange { low: Limit, high: Limit } where low <= high
+
+// Compares the exact ratio, and not the one that's printed.
+pub fn TurnsRange.has(self, gears: Gears) -> Bool {
+  // Rounded down to a thousandth it reaches the low end, and rounded up it doesn't pass the high.
+  claim result
+    == (1000 * gears.guide / gears.spool >= @low.units
+      and (1000 * gears.guide).ceil_div(gears.spool) <= @high.units)
+
+  @low.units * gears.spool <= 1000 * gears.guide <= @high.units * gears.spool
+}
+
+pub TurnsRange is Shown {
+  fn text(self) -> Text { "{@low}-{@high}" }
+}
+
+pub TurnsRange is FromText {
+  misfit = "has to be two numbers from 1 to 1000000 with at most 3 decimal places, "
+    + "the lower first, as in 18-20.5"
+
+  fn read(text: Str) -> TurnsRange? {
+    (before, after) = text.cut('-')
+    low = try read_limit(before)
+    high = try read_limit(try after)
+    if low > high { return none }
+    TurnsRange { low, high }
+  }
+}
+
+fn read_limit(text: Str) -> Limit? { Limit.of(try Turns.read(text.trim())) }
