@@ -4,7 +4,7 @@ import ./gears { Gears, Sweeps }
 import ./lay { Design, Length }
 import ./ranking { Top }
 import ./report
-import ./search { Search }
+import ./search { Search, stays_in_limit }
 import ./tooth_counts { ToothCounts }
 import ./train { Train }
 import ./turns { TurnsRange }
@@ -15,19 +15,22 @@ data Options {
   line: Length,  // the line's thickness
   teeth: List<ToothCounts>,  // the available tooth counts, such as 12-20,34,55
   gears: Train?,  // one train to examine in place of --teeth, such as 55:21 or 51:12,59:13
+  fixed: Gears?,  // a stage that the reel already has, such as a worm of 8:1
   turns: TurnsRange?,  // keep only gears that make this many turns a sweep, such as 18-20
   clearance: Length?,  // the least distance between the centers of passes (--line by default)
   sweeps: Sweeps = 10,  // how many sweeps, there and back, have to keep the clearance
   top: Top = 10,  // how many ratios to list
 }
   where 0 < line < width, "--line has to be more than 0, and less than --width",
-    gears is none or turns is none, "--turns can't be given with --gears"
+    gears is none or (fixed is none and turns is none),
+    "--fixed and --turns can't be given with --gears"
 
 Options is cli.Cli {
   width as "--width MM",
   line as "--line MM",
   teeth as "--teeth LIST",
   gears as "--gears TRAIN",
+  fixed as "--fixed GUIDE:SPOOL",
   turns as "--turns LOW-HIGH",
   clearance as "--clearance MM"
 }
@@ -44,13 +47,13 @@ data Answer { text: Text, exit: Exit }
 fn choose(design: Design, search: Search, top: Top) -> Answer {
   claim result.exit.code == if ranking.rejects_all(design, search) { 1 } else { 0 }
   claim if ranking.rejects_all(design, search) {
-    if search.turns is some(turns) and every gears: Gears { not search.allows(gears) } {
+    if search.turns is some(turns) and every train: Train { not search.allows(train) } {
       result.text == report.none_in_range(turns)
     } else {
       result.text.ends_with(report.no_pick)
     }
   } else {
-    any pick: Gears {
+    any pick: Train {
       ranking.is_best(design, search, pick)
         and result.text.ends_with(report.recommendation(design, pick))
     }
@@ -89,6 +92,8 @@ fn finish(text: Str, code: u8) -> u8 {
   code
 }
 
+fn refuse(message: LogLine) -> u8 { cli.report(cli.invalid("linelay", message)) }
+
 fn main() -> u8 {
   options = cli.read<Options>("linelay", prints_help: false) catch e {
     if e.reason is not :help { return cli.report(e) }
@@ -104,11 +109,15 @@ fn main() -> u8 {
 
   answer = match (options.teeth, options.gears) {
     ([_, ..], none) => {
-      search = Search { teeth: tooth_counts.merged(options.teeth), turns: options.turns }
-      choose(design, search, options.top)
+      teeth = tooth_counts.merged(options.teeth)
+      if not stays_in_limit(teeth, options.fixed) {
+        return refuse("--teeth could make a train whose guide counts multiply to more than 1000000")
+      }
+
+      choose(design, Search { teeth, fixed: options.fixed, turns: options.turns }, options.top)
     }
     ([], some(train)) => examine(design, train)
-    else => return cli.report(cli.invalid("linelay", "give either --teeth or --gears"))
+    else => return refuse("give either --teeth or --gears")
   }
 
   finish("{report.heading(design)}\n{answer.text}", answer.exit.code)

@@ -158,14 +158,15 @@ test "--help lists the options" with scenarios {
   stdout = """
     usage: linelay [options]
     Picks a spool winding ratio whose turns fill the gaps evenly.
-      --width MM        the spool's width between its flanges (required)
-      --line MM         the line's thickness (required)
-      --teeth LIST      the available tooth counts, such as 12-20,34,55 (can be repeated)
-      --gears TRAIN     one train to examine in place of --teeth, such as 55:21 or 51:12,59:13
-      --turns LOW-HIGH  keep only gears that make this many turns a sweep, such as 18-20
-      --clearance MM    the least distance between the centers of passes (--line by default)
-      --sweeps N        how many sweeps, there and back, have to keep the clearance (10 by default)
-      --top N           how many ratios to list (10 by default)
+      --width MM           the spool's width between its flanges (required)
+      --line MM            the line's thickness (required)
+      --teeth LIST         the available tooth counts, such as 12-20,34,55 (can be repeated)
+      --gears TRAIN        one train to examine in place of --teeth, such as 55:21 or 51:12,59:13
+      --fixed GUIDE:SPOOL  a stage that the reel already has, such as a worm of 8:1
+      --turns LOW-HIGH     keep only gears that make this many turns a sweep, such as 18-20
+      --clearance MM       the least distance between the centers of passes (--line by default)
+      --sweeps N           how many sweeps, there and back, have to keep the clearance (10 by default)
+      --top N              how many ratios to list (10 by default)
       -h, --help
 
     """
@@ -216,6 +217,7 @@ fn expect_report_of_counts(asked: Asked, lists: [List<Teeth>], top: SmallTop?) {
 
 fn expect_report_of_request(asked: Asked, request: Request, top: SmallTop?) {
   var options = "--teeth {request.counts.map(count => "{count}").join(",")}"
+  if request.fixed is some(fixed) { options.add(" --fixed {model.name([fixed])}") }
   if request.turns is some((low, high)) {
     options.add(" --turns {F64(low) / 1000.0}-{F64(high) / 1000.0}")
   }
@@ -371,23 +373,27 @@ test "one line says that nothing is in range" with scenarios {
 
 type Nudge = Int where -1 <= it <= 1
 
-// Returns a range whose ends are at these ratios or a thousandth off, where a slip would show.
-fn range_near(ends: [(Gears, Nudge)]) -> (Int, Int) {
-  limits =
-    ends.map(((gears, nudge)) => max(1000 * gears.guide / gears.spool + nudge, 1000)).sorted()
-  (limits[0], limits[limits.size - 1])
+// Adds a range that ends at two of the trains' ratios or a thousandth off, where a slip would show.
+fn narrowed(request: Request, ends: [(u8, Nudge)]) -> Request {
+  ratios = model.trains(request).map(model.overall)
+  limits = ends.map(((at, nudge)) => {
+    gears = ratios[at % ratios.size]
+    max(1000 * gears.guide / gears.spool + nudge, 1000)
+  })
+
+  Request { ..request, turns: (min(limits[0], limits[1]), max(limits[0], limits[1])) }
 }
 
 test "the report of a range is the model's" (
   asked: Asked,
   given: [SmallGear; 6],
+  worm: (TinyGear, TinyGear)?,
   ends: [(u8, Nudge); 2],
   top: SmallTop?,
 ) with scenarios {
   counts = Set.of(given.map(count => Teeth(count))).keys()
-  pairs = model.pairs(Request { counts })
-  turns = range_near(ends.map(((at, nudge)) => (pairs[at % pairs.size], nudge)))
-  with_tool(() => expect_report_of_request(asked, Request { counts, turns }, top))
+  request = Request { counts, fixed: worm.map(((one, other)) => gears_of(one, other)) }
+  with_tool(() => expect_report_of_request(asked, narrowed(request, ends), top))
 }
 
 test "a malformed --turns is refused" with scenarios {
@@ -401,12 +407,79 @@ test "a malformed --turns is refused" with scenarios {
 
 test "the options of a search are refused with --gears" with scenarios {
   with_tool(() => {
-    expect run_22("--gears 55:34 --turns 1-2") == refusal("--turns can't be given with --gears")
+    expect run_22("--gears 55:34 {each("--turns 1-2", "--fixed 8:1")}")
+      == refusal("--fixed and --turns can't be given with --gears")
   })
 }
 
 test "the last of a search's repeated options counts" with scenarios {
   with_tool(() => {
     expect run("--teeth 12-20 --turns 7-8 --turns 1-1.5") == run("--teeth 12-20 --turns 1-1.5")
+    expect run("--teeth 12-20 --fixed 99999:1 --fixed 7:2") == run("--teeth 12-20 --fixed 7:2")
+  })
+}
+
+test "a fixed stage comes first in every train" with scenarios {
+  stdout = """
+    Spool 22 mm wide, line 0.28 mm thick, clearance 0.28 mm, 6 sweeps
+
+    Accepted 14 of 36 gear trains with 9 to 10 turns a sweep. Each ratio is listed once, with its smallest gears:
+    rank      gears  turns  evenness   closest  repeat  verdict   continued fraction
+       1  8:1,17:14  9.714     40.0%  0.638 mm       7  accepted  [9; 1, 2, 2]
+       2  8:1,29:25  9.280     38.8%  0.561 mm      25  accepted  [9; 3, 1, 1, 3]
+       3  8:1,15:13  9.231     30.0%  0.362 mm      13  accepted  [9; 4, 3]
+       4  8:1,22:18  9.778     28.5%  0.493 mm       9  accepted  [9; 1, 3, 2]
+
+    The best choice is 8:1,17:14.
+    Gears 8:1,17:14 make 9.714 turns a sweep, or [9; 1, 2, 2].
+    Accepted: the closest passes are 0.638 mm apart.
+
+    Repeats, in fractions of a turn (and along the spool):
+    sweep  turns  misses the start by
+        1     10  4/14 (1.277 mm)
+        3     29  2/14 (0.638 mm)
+        7     68  nothing: the pattern repeats exactly
+
+    Gaps between passes as the layers build up:
+    sweep  lands at  evenness  gaps
+        1     10/14     40.0%  1 x 4/14 (1.277 mm) + 1 x 10/14 (3.194 mm)
+        2      6/14     66.6%  2 x 4/14 (1.277 mm) + 1 x 6/14 (1.916 mm)
+        3      2/14     50.0%  1 x 2/14 (0.638 mm) + 3 x 4/14 (1.277 mm)
+        4     12/14     50.0%  3 x 2/14 (0.638 mm) + 2 x 4/14 (1.277 mm)
+        5      8/14     50.0%  5 x 2/14 (0.638 mm) + 1 x 4/14 (1.277 mm)
+        6      4/14    100.0%  7 x 2/14 (0.638 mm)
+
+    """
+
+  with_tool(() => {
+    expect run_22("--teeth 12-30 --fixed 8:1 --turns 9-10 --sweeps 6 --top 4")
+      == CommandResult { stdout }
+  })
+}
+
+test "a fixed stage is never tried by itself" with scenarios {
+  with_tool(() => {
+    lines = run("--teeth 12 --fixed 8:1").stdout.lines().map(line => copy line)
+    expect lines[2].starts_with("Accepted 0 of 1 gear train. ")
+    expect lines[4].starts_with("   1  8:1,12:12  8.000 ")
+  })
+}
+
+test "a malformed --fixed is refused" with scenarios {
+  with_tool(() => {
+    expect run("--teeth 21,55 --fixed {each("8", "1:8", "8:0", "8:1,2:1", "1000001:1")}")
+      == refusal(
+        "--fixed has to be two tooth counts from 1 to 1000000, the larger first, as in 55:21"
+      )
+  })
+}
+
+const too_large = "--teeth could make a train whose guide counts multiply to more than 1000000"
+
+test "a search that could pass the limit is refused, whatever --turns says" with scenarios {
+  turns = each("", "--turns 40-50", "--turns 1-2")
+  with_tool(() => {
+    expect run("--teeth 12,25000 --fixed 40:1 {turns}").exit_code != 2
+    expect run("--teeth 25001 --teeth 12 --fixed 40:1 {turns}") == refusal(too_large)
   })
 }

@@ -123,30 +123,41 @@ pub fn first_clash(design: Design, gears: Gears) -> Int? {
 }
 
 // What the designer has, and wants. The turns are in thousandths.
-pub data Request { counts: List<Teeth>, turns: (Int, Int)? = none }
+pub data Request { counts: List<Teeth>, fixed: Gears? = none, turns: (Int, Int)? = none }
 
-// Every pair that's in range.
-pub fn pairs(request: Request) -> List<Gears> {
-  var found = List<Gears>()
+// The stages of every train that's in range.
+pub fn trains(request: Request) -> List<List<Gears>> {
+  var found = List<List<Gears>>()
   for guide in request.counts.sorted() {
     for spool in request.counts.filter(spool => spool <= guide) {
-      found.push(Gears { guide, spool })
+      found.push([Gears { guide, spool }])
     }
   }
 
+  if request.fixed is some(fixed) {
+    for edit stages in found { stages.insert(0, fixed) }
+  }
+
   (low, high) = request.turns else return found
-  found.filter(gears => F64(low) <= F64(1000 * gears.guide) / F64(gears.spool) <= F64(high))
+  found.filter(stages => {
+    gears = overall(stages)
+    F64(low) <= F64(1000 * gears.guide) / F64(gears.spool) <= F64(high)
+  })
 }
 
 // Ranks as README.md says, with every ratio in memory at once.
-pub fn ranking(design: Design, request: Request) -> List<Gears> {
-  var ratios = List<Gears>()
-  for gears in pairs(request) {
-    if ratios.any(seen => seen.guide * gears.spool == seen.spool * gears.guide) { continue }
-    ratios.push(gears)
+pub fn ranking(design: Design, request: Request) -> List<List<Gears>> {
+  var ratios = Set<(Int, Int)>(), shown = List<List<Gears>>()
+  for stages in trains(request) {
+    gears = overall(stages)
+    common = gears.guide.gcd(gears.spool)
+    ratio = (gears.guide / common, gears.spool / common)
+    if not ratios.has(ratio) { shown.push(stages) }
+    ratios.add(ratio)
   }
 
-  ratios.sorted_by(gears => {
+  shown.sorted_by(stages => {
+    gears = overall(stages)
     lasts = first_clash(design, gears) else (design.sweeps + 1)
     evenness = worst_evenness(gears, design.sweeps)
     (-lasts, -evenness, -repeat(gears), F64(gears.guide) / F64(gears.spool))
@@ -154,5 +165,5 @@ pub fn ranking(design: Design, request: Request) -> List<Gears> {
 }
 
 pub fn accepted(design: Design, request: Request) -> Int {
-  pairs(request).count(gears => first_clash(design, gears) is none)
+  trains(request).count(stages => first_clash(design, overall(stages)) is none)
 }

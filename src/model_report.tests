@@ -19,10 +19,11 @@ pub fn of_request(design: Design, request: Request, top: Int) -> Text {
   var rows: List<List<Text>> = [
     ["rank", "gears", "turns", "evenness", "closest", "repeat", "verdict", "continued fraction"],
   ]
-  for at, gears in ratios.first_items(top) {
+  for at, stages in ratios.first_items(top) {
+    gears = model.overall(stages)
     rows.push([
       "{at + 1}",
-      "{gears.guide}:{gears.spool}",
+      model.name(stages),
       turns(gears),
       percent(model.worst_evenness(gears, design.sweeps)),
       "{model.closest_line(design, gears)[design.sweeps]} mm",
@@ -33,15 +34,16 @@ pub fn of_request(design: Design, request: Request, top: Int) -> Text {
   }
 
   accepted = model.accepted(design, request)
-  pairs = model.pairs(request).size
+  tried = model.trains(request).size
+  noun = if request.fixed is not none { "train" } else { "pair" }
   ending = if accepted == 0 {
     "No ratio keeps the clearance. Try fewer sweeps, less clearance or other gears.\n"
   } else {
-    "The best choice is {ratios[0].guide}:{ratios[0].spool}.\n" + details(design, [ratios[0]])
+    "The best choice is {model.name(ratios[0])}.\n" + details(design, ratios[0])
   }
 
   heading(design)
-    + "Accepted {accepted} of {pairs} {if pairs == 1 { "gear pair" } else { "gear pairs" }}"
+    + "Accepted {accepted} of {tried} gear {noun}{if tried == 1 { "" } else { "s" }}"
     + (range.map(text => " with {text}") else "")
     + ". Each ratio is listed once, with its smallest gears:\n"
     + unicode.format_table(rows, [:right, :right, :right, :right, :right, :right])

@@ -3,23 +3,26 @@ part proofs/same_ratio, proofs/shortlist
 
 import ./fraction { Approach, is_first_return }
 import ./gaps { Percent }
-import ./gears { Gears, Sweeps, Teeth, distance, position, position_scales, same_ratio }
+import ./gears { Gears, Sweeps, distance, position, position_scales, same_ratio }
 import ./lay { Design, clash, is_first_clash, keeps_clear }
 import ./search { Search }
+import ./train { Train }
 
 pub type Top = Int where it >= 1, "has to be at least 1"
 
 type Evenness = Percent where 0 <= it <= 100
 
-pub data Choice { gears: Gears, clash: Sweeps?, evenness: Evenness, repeat: Approach }
+// `gears` is the one pair that the train is judged as.
+pub data Choice { train: Train, gears: Gears, clash: Sweeps?, evenness: Evenness, repeat: Approach }
 
-pub data Ranking { pairs: Int, accepted_pairs: Int, best: List<Choice> }
+pub data Ranking { trains: Int, accepted: Int, best: List<Choice> }
 
-// Whether all that the choice says of its gears is true.
+// Whether all that the choice says of its train is true.
 pub spec fn is_judged_fairly(design: Design, choice: Choice) -> Bool {
   opaque
 
-  (choice.clash is none) == keeps_clear(design, choice.gears, design.sweeps)
+  choice.gears == choice.train.overall()
+    and (choice.clash is none) == keeps_clear(design, choice.gears, design.sweeps)
     and is_first_clash(design, choice.gears, choice.clash)
     and choice.evenness.units == gaps.lowest_evenness(choice.gears, design.sweeps)
     and is_first_return(choice.gears, choice.repeat)
@@ -51,26 +54,23 @@ spec fn is_in_order(choices: [Choice]) -> Bool {
   }
 }
 
-spec fn tries(search: Search, guide: Teeth, spool: Teeth) -> Bool {
-  spool <= guide and search.is_in_range(Gears { guide, spool })
-}
-
-spec fn accepts(design: Design, search: Search, guide: Teeth, spool: Teeth) -> Bool {
-  tries(search, guide, spool) and keeps_clear(design, Gears { guide, spool }, design.sweeps)
+spec fn accepts(design: Design, train: Train) -> Bool {
+  keeps_clear(design, train.overall(), design.sweeps)
 }
 
 pub spec fn rejects_all(design: Design, search: Search) -> Bool {
-  every gears: Gears {
-    if search.allows(gears) { not keeps_clear(design, gears, design.sweeps) }
+  every train: Train {
+    if search.allows(train) { not accepts(design, train) }
   }
 }
 
-// Whether the pick can be made and keeps the clearance, and no ratio that does is more even. This
+// Whether the pick is allowed and keeps the clearance, and no train that does is more even. This
 // doesn't depend on `beats`.
-pub spec fn is_best(design: Design, search: Search, pick: Gears) -> Bool {
-  search.allows(pick) and keeps_clear(design, pick, design.sweeps) and every rival: Gears {
-    if search.allows(rival) and keeps_clear(design, rival, design.sweeps) {
-      gaps.lowest_evenness(rival, design.sweeps) <= gaps.lowest_evenness(pick, design.sweeps)
+pub spec fn is_best(design: Design, search: Search, pick: Train) -> Bool {
+  search.allows(pick) and accepts(design, pick) and every rival: Train {
+    if search.allows(rival) and accepts(design, rival) {
+      gaps.lowest_evenness(rival.overall(), design.sweeps)
+        <= gaps.lowest_evenness(pick.overall(), design.sweeps)
     }
   }
 }
@@ -78,7 +78,7 @@ pub spec fn is_best(design: Design, search: Search, pick: Gears) -> Bool {
 // The `top` best ratios that the search allows.
 pub fn rank(design: Design, search: Search, top: Top) -> Ranking {
   claim every choice in result.best {
-    search.allows(choice.gears) and is_judged_fairly(design, choice)
+    search.allows(choice.train) and is_judged_fairly(design, choice)
   }
 
   claim result.best.size <= top and is_in_order(result.best)
@@ -90,62 +90,43 @@ pub fn rank(design: Design, search: Search, top: Top) -> Ranking {
   }
 
   // Every ratio is listed with its smallest gears, unless the list is full of better ones.
-  claim every gears: Gears {
-    if search.allows(gears) {
+  claim every train: Train {
+    if search.allows(train) {
       any choice in result.best {
-        same_ratio(choice.gears, gears) and choice.gears.guide <= gears.guide
-      } or (result.best.size == top and beats(result.best[top - 1], judge(design, gears)))
+        same_ratio(choice.gears, train.overall()) and choice.gears.guide <= train.overall().guide
+      } or (result.best.size == top and beats(result.best[top - 1], judge(design, train)))
     }
   }
 
   claim if result.pick() is some(pick) {
-    pick == result.best[0].gears and is_best(design, search, pick)
+    pick == result.best[0].train and is_best(design, search, pick)
   }
 
   claim (result.pick() is none) == rejects_all(design, search)
-  claim result.pairs == search.teeth.counts.sum(
-    guide => search.teeth.counts.count(spool => tries(search, guide, spool))
-  )
-  claim result.accepted_pairs == search.teeth.counts.sum(
-    guide => search.teeth.counts.count(spool => accepts(design, search, guide, spool))
-  )
+  claim any trains: [Train] {
+    search.is_listed_by(trains)
+      and result.trains == trains.size
+      and result.accepted == trains.count(train => accepts(design, train))
+  }
 
   claim never panics
 
   counts = search.teeth.counts
-  var best = List<Choice>(), pairs = 0, accepted_pairs = 0
-  for guide_at, guide in counts {
-    invariant every choice in best {
-      search.allows(choice.gears) and is_judged_fairly(design, choice)
-    }
+  var best = List<Choice>(), trains = 0, accepted = 0
+  for guide in counts {
+    for spool in counts {
+      if spool > guide { continue }
+      for train in search.trains_from(Gears { guide, spool }) {
+        choice = judge(design, train)
+        trains += 1
+        if choice.clash is none { accepted += 1 }
+        best.push(choice)
 
-    spec earlier_pairs = pairs
-    spec earlier_accepted = accepted_pairs
-    for spool_at, spool in counts {
-      invariant pairs
-        == earlier_pairs + counts[..spool_at].count(smaller => tries(search, guide, smaller))
-      invariant accepted_pairs
-        == earlier_accepted
-          + counts[..spool_at].count(smaller => accepts(design, search, guide, smaller))
-
-      invariant every gears: Gears {
-        if search.allows(gears)
-            and (counts[..guide_at].has(gears.guide)
-              or (gears.guide == guide and counts[..spool_at].has(gears.spool))) {
-          is_accounted_for(best, top, judge(design, gears))
+        // There can be millions of trains, so don't hold on to those that are out of the running.
+        if best.size / 2 >= top {
+          proof fair_repeats_show_ties(design, best)
+          keep_best(edit best, top)
         }
-      }
-
-      if spool > guide or not search.is_in_range(Gears { guide, spool }) { continue }
-      choice = judge(design, Gears { guide, spool })
-      pairs += 1
-      if choice.clash is none { accepted_pairs += 1 }
-      best.push(choice)
-
-      // There can be millions of pairs, so don't hold on to those that are out of the running.
-      if best.size / 2 >= top {
-        proof fair_repeats_show_ties(design, best)
-        keep_best(edit best, top)
       }
     }
   }
@@ -153,27 +134,29 @@ pub fn rank(design: Design, search: Search, top: Top) -> Ranking {
   proof fair_repeats_show_ties(design, best)
   keep_best(edit best, top)
   proof no_ratio_twice(design, best)
-  prove every gears: Gears {
-    if search.allows(gears) { has_its_due(design, best, top, judge(design, gears)) }
+  prove every train: Train {
+    if search.allows(train) { has_its_due(design, best, top, judge(design, train)) }
   } by {
-    gets_its_due(design, best, top, judge(design, gears))
+    gets_its_due(design, best, top, judge(design, train))
   }
 
-  Ranking { pairs, accepted_pairs, best }
+  Ranking { trains, accepted, best }
 }
 
-// The ratio to recommend, if any is accepted.
-pub fn Ranking.pick(self) -> Gears? {
+// The train to recommend, if any is accepted.
+pub fn Ranking.pick(self) -> Train? {
   best = try @best.first()
-  if best.clash is none { best.gears } else { none }
+  if best.clash is none { best.train } else { none }
 }
 
-fn judge(design: Design, gears: Gears) -> Choice {
-  claim result.gears == gears and is_judged_fairly(design, result)
+fn judge(design: Design, train: Train) -> Choice {
+  claim result.train == train and is_judged_fairly(design, result)
   claim never panics
   claim terminates
 
+  gears = train.overall()
   Choice {
+    train,
     gears,
     clash: lay.first_clash(design, gears),
     evenness: gaps.worst_evenness(gears, design.sweeps),
@@ -181,7 +164,7 @@ fn judge(design: Design, gears: Gears) -> Choice {
   }
 }
 
-// Pairs that make the same ratio differ only in the last part of their rank, so they end up side
+// Trains that make the same ratio differ only in the last part of their rank, so they end up side
 // by side, and the smallest is kept.
 fn keep_best(edit choices: List<Choice>, top: Top) {
   proved require repeats_show_ties(choices)

@@ -1,3 +1,4 @@
+import ./gears { Teeth }
 import ./model { FewSweeps, Request, SmallGear, SmallTop }
 import ./tooth_counts { ToothCounts }
 
@@ -10,9 +11,9 @@ fn among(counts: [Teeth]) -> Search {
   Search { teeth: tooth_counts.merged(lists) }
 }
 
-fn names(ranking: Ranking) -> List<Text> { ranking.best.map(choice => "{choice.gears}") }
+fn names(ranking: Ranking) -> List<Text> { ranking.best.map(choice => "{choice.train}") }
 
-expect rank(design(0.25, 10), among([]), 10) == Ranking { pairs: 0, accepted_pairs: 0, best: [] }
+expect rank(design(0.25, 10), among([]), 10) == Ranking { trains: 0, accepted: 0, best: [] }
 
 test "an even ratio beats an uneven one, which beats a rejected one" {
   // 35:34 creeps around the spool, and 55:35 repeats at sweep 7.
@@ -23,7 +24,7 @@ test "an even ratio beats an uneven one, which beats a rejected one" {
 test "a ratio is listed once, with its smallest gears" {
   ranking = rank(design(0.25, 10), among([40, 10, 20]), 10)
   expect names(ranking) == ["10:10", "20:10", "40:10"]
-  expect ranking.pairs == 6 and ranking.accepted_pairs == 0
+  expect ranking.trains == 6 and ranking.accepted == 0
 }
 
 test "the ranking is the model's" (
@@ -35,16 +36,15 @@ test "the ranking is the model's" (
   counts = Set.of(given.first_items(8).map(count => Teeth(count))).keys()
   asked = design(lay.Millimeters.units(10 * Int(hundredths)), sweeps)
   ranking = rank(asked, among(counts), top)
-  expect ranking.best.map(choice => choice.gears)
-    == model.ranking(asked, Request { counts }).first_items(top)
-  expect ranking.pairs == counts.size * (counts.size + 1) / 2
-  expect ranking.accepted_pairs == model.accepted(asked, Request { counts })
+  expect names(ranking) == model.ranking(asked, Request { counts }).first_items(top).map(model.name)
+  expect ranking.trains == counts.size * (counts.size + 1) / 2
+  expect ranking.accepted == model.accepted(asked, Request { counts })
 }
 
 test "dropping choices along the way loses none of the best" {
   counts = List.filled_by(29, at => Teeth(12 + at))
   asked = design(0.9, 8)
   top = each(1, 7, 1000)
-  expect rank(asked, among(counts), top).best.map(choice => choice.gears)
-    == model.ranking(asked, Request { counts }).first_items(top)
+  expect names(rank(asked, among(counts), top))
+    == model.ranking(asked, Request { counts }).first_items(top).map(model.name)
 }

@@ -21,8 +21,9 @@ pub fn choices(design: Design, search: Search, ranking: Ranking) -> Text {
   ]
   for at, choice in ranking.best { rows.push(choice_row(design, at + 1, choice)) }
 
+  noun = if search.fixed is none { "gear pair" } else { "gear train" }
   range = search.turns.map(turns => " with {range_text(turns)}") else ""
-  "Accepted {ranking.accepted_pairs.with_commas()} of {ranking.pairs.with_noun("gear pair")}{range}. "
+  "Accepted {ranking.accepted.with_commas()} of {ranking.trains.with_noun(noun)}{range}. "
     + "Each ratio is listed once, with its smallest gears:\n"
     + unicode.format_table(rows, [:right, :right, :right, :right, :right, :right])
 }
@@ -40,7 +41,7 @@ fn choice_row(design: Design, place: Int, choice: Choice) -> List<Text> {
   closest = gaps.closest_passes(choice.gears, design.sweeps)
   [
     "{place}",
-    "{choice.gears}",
+    "{choice.train}",
     "{turns_per_sweep(choice.gears)}",
     "{choice.evenness}%",
     "{design.along_spool(choice.gears, closest)} mm",
@@ -50,8 +51,8 @@ fn choice_row(design: Design, place: Int, choice: Choice) -> List<Text> {
   ]
 }
 
-pub fn recommendation(design: Design, pick: Gears) -> Text {
-  "The best choice is {pick}.\n{details(design, Train { first: pick })}"
+pub fn recommendation(design: Design, pick: Train) -> Text {
+  "The best choice is {pick}.\n{details(design, pick)}"
 }
 
 pub const no_pick =

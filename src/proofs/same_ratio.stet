@@ -1,4 +1,4 @@
-// Why pairs that make the same ratio tie, and no others do.
+// Why trains that make the same ratio tie, and no others do.
 part of ranking
 
 pub proof fn only_a_ratio_ties(design: Design, one: Choice, other: Choice) {

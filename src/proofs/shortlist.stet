@@ -87,7 +87,7 @@ proof fn no_ratio_twice(design: Design, best: [Choice]) {
   }
 }
 
-// What the final list owes to each pair of gears.
+// What the final list owes to each train.
 spec fn has_its_due(design: Design, best: [Choice], top: Int, rival: Choice) -> Bool {
   best.size >= 1
     and (any choice in best {
