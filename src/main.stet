@@ -4,7 +4,7 @@ import ./gears { Gears, Sweeps }
 import ./lay { Design, Length }
 import ./ranking { Top }
 import ./report
-import ./search { Search, stays_in_limit }
+import ./search { Search, Stages, stays_in_limit }
 import ./tooth_counts { ToothCounts }
 import ./train { Train }
 import ./turns { TurnsRange }
@@ -15,6 +15,7 @@ data Options {
   line: Length,  // the line's thickness
   teeth: List<ToothCounts>,  // the available tooth counts, such as 12-20,34,55
   gears: Train?,  // one train to examine in place of --teeth, such as 55:21 or 51:12,59:13
+  stages: Stages?,  // the most pairs to choose from --teeth, 1 or 2 (1 by default)
   fixed: Gears?,  // a stage that the reel already has, such as a worm of 8:1
   turns: TurnsRange?,  // keep only gears that make this many turns a sweep, such as 18-20
   clearance: Length?,  // the least distance between the centers of passes (--line by default)
@@ -22,8 +23,8 @@ data Options {
   top: Top = 10,  // how many ratios to list
 }
   where 0 < line < width, "--line has to be more than 0, and less than --width",
-    gears is none or (fixed is none and turns is none),
-    "--fixed and --turns can't be given with --gears"
+    gears is none or (stages is none and fixed is none and turns is none),
+    "--stages, --fixed and --turns can't be given with --gears"
 
 Options is cli.Cli {
   width as "--width MM",
@@ -110,11 +111,13 @@ fn main() -> u8 {
   answer = match (options.teeth, options.gears) {
     ([_, ..], none) => {
       teeth = tooth_counts.merged(options.teeth)
-      if not stays_in_limit(teeth, options.fixed) {
+      stages = options.stages else 1
+      if not stays_in_limit(teeth, stages, options.fixed) {
         return refuse("--teeth could make a train whose guide counts multiply to more than 1000000")
       }
 
-      choose(design, Search { teeth, fixed: options.fixed, turns: options.turns }, options.top)
+      search = Search { teeth, stages, fixed: options.fixed, turns: options.turns }
+      choose(design, search, options.top)
     }
     ([], some(train)) => examine(design, train)
     else => return refuse("give either --teeth or --gears")

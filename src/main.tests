@@ -162,6 +162,7 @@ test "--help lists the options" with scenarios {
       --line MM            the line's thickness (required)
       --teeth LIST         the available tooth counts, such as 12-20,34,55 (can be repeated)
       --gears TRAIN        one train to examine in place of --teeth, such as 55:21 or 51:12,59:13
+      --stages N           the most pairs to choose from --teeth, 1 or 2 (1 by default)
       --fixed GUIDE:SPOOL  a stage that the reel already has, such as a worm of 8:1
       --turns LOW-HIGH     keep only gears that make this many turns a sweep, such as 18-20
       --clearance MM       the least distance between the centers of passes (--line by default)
@@ -217,6 +218,7 @@ fn expect_report_of_counts(asked: Asked, lists: [List<Teeth>], top: SmallTop?) {
 
 fn expect_report_of_request(asked: Asked, request: Request, top: SmallTop?) {
   var options = "--teeth {request.counts.map(count => "{count}").join(",")}"
+  if request.stages != 1 { options.add(" --stages {request.stages}") }
   if request.fixed is some(fixed) { options.add(" --fixed {model.name([fixed])}") }
   if request.turns is some((low, high)) {
     options.add(" --turns {F64(low) / 1000.0}-{F64(high) / 1000.0}")
@@ -407,8 +409,8 @@ test "a malformed --turns is refused" with scenarios {
 
 test "the options of a search are refused with --gears" with scenarios {
   with_tool(() => {
-    expect run_22("--gears 55:34 {each("--turns 1-2", "--fixed 8:1")}")
-      == refusal("--fixed and --turns can't be given with --gears")
+    expect run_22("--gears 55:34 {each("--turns 1-2", "--fixed 8:1", "--stages 1", "--stages 2")}")
+      == refusal("--stages, --fixed and --turns can't be given with --gears")
   })
 }
 
@@ -416,6 +418,7 @@ test "the last of a search's repeated options counts" with scenarios {
   with_tool(() => {
     expect run("--teeth 12-20 --turns 7-8 --turns 1-1.5") == run("--teeth 12-20 --turns 1-1.5")
     expect run("--teeth 12-20 --fixed 99999:1 --fixed 7:2") == run("--teeth 12-20 --fixed 7:2")
+    expect run("--teeth 12-20 --stages 2 --stages 1") == run("--teeth 12-20")
   })
 }
 
@@ -481,5 +484,116 @@ test "a search that could pass the limit is refused, whatever --turns says" with
   with_tool(() => {
     expect run("--teeth 12,25000 --fixed 40:1 {turns}").exit_code != 2
     expect run("--teeth 25001 --teeth 12 --fixed 40:1 {turns}") == refusal(too_large)
+    expect run("--teeth 12,1000 --stages 2 {turns}").exit_code != 2
+    expect run("--teeth 12,1001 --stages 2 {turns}") == refusal(too_large)
+    expect run_22("--teeth 12,158 --fixed 40:1 --stages 2 {turns}").exit_code != 2
+    expect run_22("--teeth 12,160 --fixed 40:1 --stages 2 {turns}") == refusal(too_large)
+    expect run("--teeth 1000000 --fixed 1000000:1 --stages 2 {turns}") == refusal(too_large)
+  })
+}
+
+test "two stages reach turns that one pair can't" with scenarios {
+  stdout = """
+    Spool 22 mm wide, line 0.28 mm thick, clearance 0.28 mm, 5 sweeps
+
+    Accepted 38 of 239 gear trains with 18 to 20 turns a sweep. Each ratio is listed once, with its smallest gears:
+    rank        gears   turns  evenness   closest  repeat  verdict   continued fraction
+       1  51:12,59:13  19.288     40.5%  0.303 mm      52  accepted  [19; 3, 2, 7]
+       2  54:12,60:14  19.286     40.0%  0.321 mm       7  accepted  [19; 3, 2]
+       3  49:12,55:12  18.715     39.8%  0.322 mm     144  accepted  [18; 1, 2, 1, 1, 20]
+
+    The best choice is 51:12,59:13.
+    Gears 51:12,59:13 make 19.288 turns a sweep, or [19; 3, 2, 7].
+    Accepted: the closest passes are 0.303 mm apart.
+
+    Repeats, in fractions of a turn (and along the spool):
+    sweep  turns  misses the start by
+        1     19  45/156 (0.649 mm)
+        3     58  21/156 (0.303 mm)
+        7    135  3/156 (0.043 mm)
+       52   1003  nothing: the pattern repeats exactly
+
+    Gaps between passes as the layers build up:
+    sweep  lands at  evenness  gaps
+        1    45/156     40.5%  1 x 45/156 (0.649 mm) + 1 x 111/156 (1.602 mm)
+        2    90/156     68.1%  2 x 45/156 (0.649 mm) + 1 x 66/156 (0.952 mm)
+        3   135/156     46.6%  1 x 21/156 (0.303 mm) + 3 x 45/156 (0.649 mm)
+        4    24/156     46.6%  2 x 21/156 (0.303 mm) + 1 x 24/156 (0.346 mm) + 2 x 45/156 (0.649 mm)
+        5    69/156     46.6%  3 x 21/156 (0.303 mm) + 2 x 24/156 (0.346 mm) + 1 x 45/156 (0.649 mm)
+
+    """
+
+  with_tool(() => {
+    expect run_22("--teeth 12-60 --stages 2 --turns 18-20 --sweeps 5 --top 3")
+      == CommandResult { stdout }
+  })
+}
+
+test "two pairs follow a fixed stage only where one won't do" with scenarios {
+  stdout = """
+    Spool 22 mm wide, line 0.28 mm thick, clearance 0.28 mm, 2 sweeps
+
+    Accepted 14 of 30 gear trains with 7 to 14 turns a sweep. Each ratio is listed once, with its smallest gears:
+    rank            gears   turns  evenness   closest  repeat  verdict              continued fraction
+       1        7:2,24:10   8.400     50.0%  1.034 mm       5  accepted             [8; 2, 2]
+       2  7:2,20:10,20:12  11.667     50.0%  1.241 mm       3  accepted             [11; 1, 2]
+       3  7:2,20:12,20:12   9.722     38.4%  1.241 mm      18  accepted             [9; 1, 2, 1, 1, 2]
+       4  7:2,12:10,24:10  10.080      8.6%  0.344 mm      25  accepted             [10; 12, 2]
+       5        7:2,20:10   7.000      0.0%  0.000 mm       1  rejected at sweep 1  [7]
+       6  7:2,20:10,20:10  14.000      0.0%  0.000 mm       1  rejected at sweep 1  [14]
+
+    The best choice is 7:2,24:10.
+    Gears 7:2,24:10 make 8.400 turns a sweep, or [8; 2, 2].
+    Accepted: the closest passes are 1.034 mm apart.
+
+    Repeats, in fractions of a turn (and along the spool):
+    sweep  turns  misses the start by
+        1      8  8/20 (2.068 mm)
+        2     17  4/20 (1.034 mm)
+        5     42  nothing: the pattern repeats exactly
+
+    Gaps between passes as the layers build up:
+    sweep  lands at  evenness  gaps
+        1      8/20     66.6%  1 x 8/20 (2.068 mm) + 1 x 12/20 (3.102 mm)
+        2     16/20     50.0%  1 x 4/20 (1.034 mm) + 2 x 8/20 (2.068 mm)
+
+    """
+
+  with_tool(() => {
+    expect run_22("--teeth 10,12,20,24 --fixed 7:2 --stages 2 --turns 7-14 --sweeps 2")
+      == CommandResult { stdout }
+  })
+}
+
+test "the report of two stages is the model's" (
+  asked: Asked,
+  given: [TinyGear; 4],
+  worm: (TinyGear, TinyGear)?,
+  ends: [(u8, Nudge); 2]?,
+  top: SmallTop?,
+) with scenarios {
+  counts = Set.of(given.map(count => Teeth(count))).keys()
+  whole = Request { counts, stages: 2, fixed: worm.map(((one, other)) => gears_of(one, other)) }
+  request = if ends is some(both) { narrowed(whole, both) } else { whole }
+  with_tool(() => expect_report_of_request(asked, request, top))
+}
+
+test "--gears gives a recommended train the same details" (asked: Asked, given: [FewTeeth; 5])
+    with scenarios {
+  teeth = given.map(count => "{count}").join(",")
+  with_tool(() => {
+    ranked = run_command("{asked.options()} --teeth {teeth} --stages 2 --fixed 69:4")
+    (_, some(ending)) = ranked.stdout.cut_text("The best choice is ") else return
+    (pick, some(details)) = ending.cut_text(".\n") else panic("the details follow the pick")
+    examined = run_command("{asked.options()} --gears {pick}")
+    expect examined.exit_code == 0 and examined.stdout.ends_with("\n\n{details}")
+  })
+}
+
+test "a malformed --stages is refused" with scenarios {
+  with_tool(() => {
+    expect run("--teeth 21,55 --stages {each(-1, 0, 3)}") == refusal("--stages: has to be 1 or 2")
+    expect run("--teeth 21,55 --stages {each("two", "1.5")}")
+      == refusal("--stages has to be an integer")
   })
 }

@@ -123,14 +123,27 @@ pub fn first_clash(design: Design, gears: Gears) -> Int? {
 }
 
 // What the designer has, and wants. The turns are in thousandths.
-pub data Request { counts: List<Teeth>, fixed: Gears? = none, turns: (Int, Int)? = none }
+pub data Request {
+  counts: List<Teeth>,
+  stages: Int = 1,
+  fixed: Gears? = none,
+  turns: (Int, Int)? = none,
+}
 
 // The stages of every train that's in range.
 pub fn trains(request: Request) -> List<List<Gears>> {
-  var found = List<List<Gears>>()
+  var pairs = List<Gears>()
   for guide in request.counts.sorted() {
-    for spool in request.counts.filter(spool => spool <= guide) {
-      found.push([Gears { guide, spool }])
+    for spool in request.counts.sorted().filter(spool => spool <= guide) {
+      pairs.push(Gears { guide, spool })
+    }
+  }
+
+  var found = List<List<Gears>>()
+  for at, pair in pairs {
+    found.push([pair])
+    if request.stages == 2 {
+      for other in pairs[at..] { found.push([pair, other]) }
     }
   }
 
@@ -145,10 +158,17 @@ pub fn trains(request: Request) -> List<List<Gears>> {
   })
 }
 
+// Fewest stages, then fewest teeth in all, then the smallest counts from left to right.
+fn preference(stages: [Gears]) -> (Int, Int, List<Int>) {
+  var counts = List<Int>()
+  for stage in stages { counts.append([stage.guide, stage.spool]) }
+  (stages.size, counts.sum(), counts)
+}
+
 // Ranks as README.md says, with every ratio in memory at once.
 pub fn ranking(design: Design, request: Request) -> List<List<Gears>> {
   var ratios = Set<(Int, Int)>(), shown = List<List<Gears>>()
-  for stages in trains(request) {
+  for stages in trains(request).sorted_by(preference) {
     gears = overall(stages)
     common = gears.guide.gcd(gears.spool)
     ratio = (gears.guide / common, gears.spool / common)

@@ -35,7 +35,7 @@ pub fn of_request(design: Design, request: Request, top: Int) -> Text {
 
   accepted = model.accepted(design, request)
   tried = model.trains(request).size
-  noun = if request.fixed is not none { "train" } else { "pair" }
+  noun = if request.fixed is not none or request.stages == 2 { "train" } else { "pair" }
   ending = if accepted == 0 {
     "No ratio keeps the clearance. Try fewer sweeps, less clearance or other gears.\n"
   } else {

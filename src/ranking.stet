@@ -6,7 +6,7 @@ import ./gaps { Percent }
 import ./gears { Gears, Sweeps, distance, position, position_scales, same_ratio }
 import ./lay { Design, clash, is_first_clash, keeps_clear }
 import ./search { Search }
-import ./train { Train }
+import ./train { Bulk, Train }
 
 pub type Top = Int where it >= 1, "has to be at least 1"
 
@@ -93,7 +93,7 @@ pub fn rank(design: Design, search: Search, top: Top) -> Ranking {
   claim every train: Train {
     if search.allows(train) {
       any choice in result.best {
-        same_ratio(choice.gears, train.overall()) and choice.gears.guide <= train.overall().guide
+        same_ratio(choice.gears, train.overall()) and choice.train.bulk() <= train.bulk()
       } or (result.best.size == top and beats(result.best[top - 1], judge(design, train)))
     }
   }
@@ -191,13 +191,13 @@ fn keep_best(edit choices: List<Choice>, top: Top) {
 }
 
 // Lower is better.
-fn Choice.rank(self) -> (Bool, Int, Int, Int, Int, Int) {
+fn Choice.rank(self) -> (Bool, Int, Int, Int, Int, Bulk) {
   (
     @clash is not none,
     -(@clash else 0),  // Of two rejected ratios, the one that lasts longer is better.
     -@evenness.units,
     -@repeat.sweeps,
     @repeat.turns,  // Fewer turns put the same gaps further apart along the spool.
-    @gears.guide,
+    @train.bulk(),
   )
 }

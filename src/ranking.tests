@@ -1,6 +1,7 @@
 import ./gears { Teeth }
 import ./model { FewSweeps, Request, SmallGear, SmallTop }
 import ./tooth_counts { ToothCounts }
+import ./turns { TurnsRange }
 
 fn design(clearance: lay.Length, sweeps: Sweeps) -> Design {
   Design { width: 22.25, line: 0.25, clearance, sweeps }
@@ -47,4 +48,35 @@ test "dropping choices along the way loses none of the best" {
   top = each(1, 7, 1000)
   expect names(rank(asked, among(counts), top))
     == model.ranking(asked, Request { counts }).first_items(top).map(model.name)
+}
+
+// The train that's shown for one ratio, if two stages are allowed.
+fn shown(counts: [Teeth], turns: Str) -> List<Text> {
+  search = Search { ..among(counts), stages: 2, turns: TurnsRange.read("{turns}-{turns}") }
+  names(rank(design(0.25, 10), search, 10))
+}
+
+test "one pair is shown even if two would have fewer teeth" {
+  expect shown([1, 2, 25, 100], "4") == ["100:25"]
+}
+
+test "fewer teeth in all count for more than a smaller first gear" {
+  // 2:1,18:1 has the same products.
+  expect shown([1, 2, 6, 18], "36") == ["6:1,6:1"]
+}
+
+test "of trains with as many teeth, the smallest from the left is shown" {
+  expect shown([2, 5, 9, 11], "9.9") == ["9:2,11:5"]
+  expect shown([2, 5, 9], "8.1") == ["9:2,9:5"]
+}
+
+test "every ratio of two stages is shown with the model's train" {
+  counts = List.filled_by(11, at => Teeth(2 + at))
+  asked = design(0.9, 4)
+  top = each(1, 7, 10_000)
+  ranking = rank(asked, Search { ..among(counts), stages: 2 }, top)
+  request = Request { counts, stages: 2 }
+  expect names(ranking) == model.ranking(asked, request).first_items(top).map(model.name)
+  expect ranking.trains == 66 + 66 * 67 / 2
+  expect ranking.accepted == model.accepted(asked, request)
 }

@@ -21,7 +21,7 @@ pub fn choices(design: Design, search: Search, ranking: Ranking) -> Text {
   ]
   for at, choice in ranking.best { rows.push(choice_row(design, at + 1, choice)) }
 
-  noun = if search.fixed is none { "gear pair" } else { "gear train" }
+  noun = if search.fixed is none and search.stages == 1 { "gear pair" } else { "gear train" }
   range = search.turns.map(turns => " with {range_text(turns)}") else ""
   "Accepted {ranking.accepted.with_commas()} of {ranking.trains.with_noun(noun)}{range}. "
     + "Each ratio is listed once, with its smallest gears:\n"

@@ -4,21 +4,39 @@ import ./tooth_counts { ToothCounts }
 import ./train { Train }
 import ./turns { TurnsRange }
 
-pub data Search { teeth: ToothCounts, fixed: Gears? = none, turns: TurnsRange? = none }
-  where stays_in_limit(teeth, fixed)
+// The most pairs that are chosen for one train.
+pub type Stages = Int where 1 <= it <= 2, "has to be 1 or 2"
+
+pub data Search {
+  teeth: ToothCounts,
+  stages: Stages = 1,
+  fixed: Gears? = none,
+  turns: TurnsRange? = none,
+} where stays_in_limit(teeth, stages, fixed)
 
 // Whether the guide counts of every train that could be built multiply to no more than the limit.
-pub fn stays_in_limit(teeth: ToothCounts, fixed: Gears?) -> Bool {
-  teeth.counts.all(count => (fixed?.guide else 1) * count <= max_count)
+pub fn stays_in_limit(teeth: ToothCounts, stages: Stages, fixed: Gears?) -> Bool {
+  teeth.counts.all(count => {
+    (fixed?.guide else 1) * count * (if stages == 2 { count } else { 1 }) <= max_count
+  })
 }
 
 spec fn Search.can_make(self, pair: Gears) -> Bool {
   @teeth.counts.has(pair.guide) and @teeth.counts.has(pair.spool)
 }
 
-// Whether the train is made of the designer's gears, and makes turns that are in range.
+// Whether the train is made of the designer's gears, and makes turns that are in range. Two pairs
+// in either order are one train, so only the order that's printed is allowed.
 pub spec fn Search.allows(self, train: Train) -> Bool {
-  train.fixed == @fixed and @can_make(train.first) and train.second is none and @is_in_range(train)
+  train.fixed == @fixed
+    and @can_make(train.first)
+    and @is_in_range(train)
+    and if train.second is some(second) {
+      @stages == 2
+        and @can_make(second)
+        and (train.first.guide < second.guide
+          or (train.first.guide == second.guide and train.first.spool <= second.spool))
+    }
 }
 
 // Whether each train that's allowed is in the list once, and no other is.
@@ -36,8 +54,21 @@ pub fn Search.trains_from(self, first: Gears) -> List<Train> {
       == if @allows(train) and train.first == first { 1 } else { 0 }
   }
 
+  var trains = List<Train>()
   alone = Train { fixed: @fixed, first }
-  if @is_in_range(alone) { [alone] } else { [] }
+  if @is_in_range(alone) { trains.push(alone) }
+  if @stages == 1 { return trains }
+
+  for guide in @teeth.counts {
+    if guide < first.guide { continue }
+    for spool in @teeth.counts {
+      if spool > guide or (guide == first.guide and spool < first.spool) { continue }
+      train = Train { fixed: @fixed, first, second: Gears { guide, spool } }
+      if @is_in_range(train) { trains.push(train) }
+    }
+  }
+
+  trains
 }
 
 fn Search.is_in_range(self, train: Train) -> Bool {

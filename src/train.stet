@@ -17,6 +17,21 @@ pub fn Train.overall(self) -> Gears {
   }
 }
 
+pub type Bulk = (Bool, Int, Int, Int, Int)
+
+// Of two trains from one search that make the same ratio, the one with the lower bulk is shown.
+// They have the same fixed stage, so that's left out.
+pub fn Train.bulk(self) -> Bulk {
+  (guide, spool) = (@second?.guide else 0, @second?.spool else 0)
+  (
+    @second is not none,
+    @first.guide + @first.spool + guide + spool,
+    @first.guide,
+    @first.spool,
+    guide,
+  )
+}
+
 pub Train is Shown {
   fn text(self) -> Text {
     var text = if @fixed is some(fixed) { "{fixed},{@first}" } else { "{@first}" }

@@ -5,7 +5,7 @@ spec fn ties(one: Choice, other: Choice) -> Bool { not beats(one, other) and not
 
 // Whether a choice is the rival itself, or ties with it and has gears that are no larger.
 spec fn covers(choice: Choice, rival: Choice) -> Bool {
-  ties(choice, rival) and choice.gears.guide <= rival.gears.guide
+  ties(choice, rival) and choice.train.bulk() <= rival.train.bulk()
 }
 
 // Whether the rival is among the choices, or the first `top` of them have put it out of the
@@ -91,7 +91,7 @@ proof fn no_ratio_twice(design: Design, best: [Choice]) {
 spec fn has_its_due(design: Design, best: [Choice], top: Int, rival: Choice) -> Bool {
   best.size >= 1
     and (any choice in best {
-      same_ratio(choice.gears, rival.gears) and choice.gears.guide <= rival.gears.guide
+      same_ratio(choice.gears, rival.gears) and choice.train.bulk() <= rival.train.bulk()
     } or (best.size == top and beats(best[top - 1], rival)))
     and if keeps_clear(design, rival.gears, design.sweeps) {
       best[0].clash is none
