@@ -112,7 +112,7 @@ pub fn rank(design: Design, search: Search, top: Top) -> Ranking {
   claim never panics
 
   counts = search.teeth.counts
-  var best = List<Choice>(), trains = 0, accepted = 0
+  var best = List<Choice>(), is_full = false, trains = 0, accepted = 0
   for guide in counts {
     for spool in counts {
       if spool > guide { continue }
@@ -120,12 +120,14 @@ pub fn rank(design: Design, search: Search, top: Top) -> Ranking {
         choice = judge(design, train)
         trains += 1
         if choice.clash is none { accepted += 1 }
-        best.push(choice)
 
         // There can be millions of trains, so don't hold on to those that are out of the running.
+        if is_full and best[top - 1].rank() < choice.rank() { continue }
+        best.push(choice)
         if best.size / 2 >= top {
           proof fair_repeats_show_ties(design, best)
           keep_best(edit best, top)
+          is_full = best.size == top
         }
       }
     }

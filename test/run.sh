@@ -45,6 +45,23 @@ expect_exit 0 --width 20 --line 0.2 --teeth 1-3000
 expect_text "of 4,501,500 gear pairs"
 expect_layers 10
 
+# Trains that are just at the limit, given and found.
+expect_exit 1 --width 1000000 --line 0.001 --gears 100:99,100:91,100:37 --sweeps 1000000
+expect_text "Rejected: sweep 333333 lands exactly on the first pass."
+expect_layers 333333
+expect_exit 0 --width 1000000 --line 0.001 --teeth 1,999,1000 --stages 2 --turns 1000000-1000000 \
+  --clearance 0
+expect_text "The best choice is 1000:1,1000:1."
+
+# Millions of trains, with a range and without. The first has to take a few seconds at most.
+started=$(date +%s)
+expect_exit 1 --width 22 --line 0.28 --teeth 10-120 --stages 2 --turns 20-24
+[ $(($(date +%s) - started)) -le 5 ] || { echo "two stages took more than 5 s"; exit 1; }
+expect_text "Accepted 0 of 232,347 gear trains with 20 to 24 turns a sweep."
+expect_exit 0 --width 22 --line 0.28 --teeth 10-120 --stages 2
+expect_text "of 19,328,652 gear trains."
+expect_layers 10
+
 # A reader that goes away isn't worth a message, but a full disk is.
 {
   code=0
@@ -63,7 +80,8 @@ expect_lost_output() {
 }
 
 # That holds for everything that the program prints, whatever its exit code would have been.
-for request in "--gears 55:21" "--gears 50:20" "--teeth 21,55" "--teeth 20,50" --help -h; do
+for request in "--gears 55:21" "--gears 50:20" "--teeth 21,55" "--teeth 20,50" \
+  "--teeth 20,50 --turns 8-9" --help -h; do
   expect_lost_output --width 20 --line 0.2 $request >&-
   if [ -w /dev/full ]; then expect_lost_output --width 20 --line 0.2 $request > /dev/full; fi
 done
