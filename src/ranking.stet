@@ -3,10 +3,10 @@ part proofs/same_ratio, proofs/shortlist
 
 import ./fraction { Approach, is_first_return }
 import ./gaps { Percent }
-import ./gears { Gears, Sweeps, distance, position, position_scales, same_ratio }
+import ./gears { Gears, Sweeps, distance, max_count, position, position_scales, same_ratio }
 import ./lay { Design, clash, is_first_clash, keeps_clear }
-import ./search { Search }
-import ./train { Bulk, Train }
+import ./search { Search, is_among, times_in }
+import ./train { Bulk, Train, is_simpler, simpler_has_less_bulk }
 
 pub type Top = Int where it >= 1, "has to be at least 1"
 
@@ -75,6 +75,20 @@ pub spec fn is_best(design: Design, search: Search, pick: Train) -> Bool {
   }
 }
 
+// A plain list wouldn't do, since a search can allow more trains than one can hold.
+spec data Listing { trains: List<Train> }
+
+spec fn counts_them_all(
+  design: Design,
+  search: Search,
+  ranking: Ranking,
+  listing: Listing,
+) -> Bool {
+  search.is_listed_by(listing.trains)
+    and ranking.trains == listing.trains.size
+    and ranking.accepted == listing.trains.count(train => accepts(design, train))
+}
+
 // The `top` best ratios that the search allows.
 pub fn rank(design: Design, search: Search, top: Top) -> Ranking {
   claim every choice in result.best {
@@ -89,11 +103,11 @@ pub fn rank(design: Design, search: Search, top: Top) -> Ranking {
     }
   }
 
-  // Every ratio is listed with its smallest gears, unless the list is full of better ones.
+  // Every ratio is listed with its simplest train, unless the list is full of better ones.
   claim every train: Train {
     if search.allows(train) {
       any choice in result.best {
-        same_ratio(choice.gears, train.overall()) and choice.train.bulk() <= train.bulk()
+        same_ratio(choice.gears, train.overall()) and not is_simpler(train, choice.train)
       } or (result.best.size == top and beats(result.best[top - 1], judge(design, train)))
     }
   }
@@ -103,46 +117,126 @@ pub fn rank(design: Design, search: Search, top: Top) -> Ranking {
   }
 
   claim (result.pick() is none) == rejects_all(design, search)
-  claim any trains: [Train] {
-    search.is_listed_by(trains)
-      and result.trains == trains.size
-      and result.accepted == trains.count(train => accepts(design, train))
-  }
+  claim any listing: Listing { counts_them_all(design, search, result, listing) }
 
   claim never panics
 
   counts = search.teeth.counts
-  var best = List<Choice>(), is_full = false, trains = 0, accepted = 0
-  for guide in counts {
-    for spool in counts {
-      if spool > guide { continue }
-      for train in search.trains_from(Gears { guide, spool }) {
-        choice = judge(design, train)
-        trains += 1
-        if choice.clash is none { accepted += 1 }
+  prove counts.size <= max_count
+  var tally = Tally { design, top }
+  spec var tried: [Train] = []
+  for guide_at, guide in counts {
+    invariant tally.design == design and tally.top == top
+    invariant tally.trains <= guide_at * max_count * (1 + max_count)
+    invariant every train: Train {
+      times_in(tried, train)
+        == Int(search.allows(train) and counts[..guide_at].has(train.first.guide))
+    }
 
-        // There can be millions of trains, so don't hold on to those that are out of the running.
-        if is_full and best[top - 1].rank() < choice.rank() { continue }
-        best.push(choice)
-        if best.size / 2 >= top {
-          proof fair_repeats_show_ties(design, best)
-          keep_best(edit best, top)
-          is_full = best.size == top
-        }
+    invariant tally.is_of(tried)
+
+    prove not counts[..guide_at].has(guide)
+    for spool_at, spool in counts {
+      invariant tally.design == design and tally.top == top
+      invariant tally.trains <= (guide_at * max_count + spool_at) * (1 + max_count)
+      invariant every train: Train {
+        times_in(tried, train) == Int(
+          search.allows(train)
+            and is_among(train.first, counts[..guide_at], guide, counts[..spool_at])
+        )
       }
+
+      invariant tally.is_of(tried)
+
+      prove not counts[..spool_at].has(spool)
+      if spool > guide { continue }
+      trains = search.trains_from(Gears { guide, spool })
+      tally.add_all(trains)
+      spec tried = tried + trains
     }
   }
 
+  prove search.is_listed_by(tried)
+  var best = take tally.best
+  prove every choice in best { search.allows(choice.train) }
   proof fair_repeats_show_ties(design, best)
   keep_best(edit best, top)
   proof no_ratio_twice(design, best)
   prove every train: Train {
-    if search.allows(train) { has_its_due(design, best, top, judge(design, train)) }
+    if search.allows(train) { has_its_due(design, best, top, train) }
   } by {
-    gets_its_due(design, best, top, judge(design, train))
+    prove tried.has(train)
+    gets_its_due(design, best, top, train)
   }
 
-  Ranking { trains, accepted, best }
+  ranking = Ranking { trains: tally.trains, accepted: tally.accepted, best }
+  prove counts_them_all(design, search, ranking, Listing { trains: tried })
+  ranking
+}
+
+// The trains that have been tried so far. There can be millions, so it doesn't hold on to those
+// that are out of the running.
+type Tally {
+  design: Design,
+  top: Top,
+  trains: Int = 0,
+  accepted: Int = 0,
+  best: List<Choice> = [],
+  is_full: Bool = false,
+}
+  claim 0 <= @accepted <= @trains
+  claim every choice in @best { is_judged_fairly(@design, choice) }
+  claim if @is_full { @top <= @best.size and is_in_order(@best[..@top]) }
+
+spec fn Tally.is_of(self, tried: [Train]) -> Bool {
+  @trains == tried.size
+    and @accepted == tried.count(train => accepts(@design, train))
+    and every choice in @best { tried.has(choice.train) }
+    and every train in tried { is_accounted_for(@best, @top, judge(@design, train)) }
+}
+
+fn Tally.add_all(edit self, trains: [Train]) {
+  proved require @trains <= Int.max_value() - trains.size
+  claim @design == old @design and @top == old @top
+  claim @trains == old @trains + trains.size
+  claim @accepted == old @accepted + trains.count(train => accepts(@design, train))
+  claim every choice in @best { (old @best).has(choice) or trains.has(choice.train) }
+  claim every train in trains { is_accounted_for(@best, @top, judge(@design, train)) }
+  claim every rival: Choice {
+    if is_accounted_for(old @best, @top, rival) { is_accounted_for(@best, @top, rival) }
+  }
+
+  claim never panics
+  claim terminates
+
+  for train in trains { @add(judge(@design, train)) }
+}
+
+fn Tally.add(edit self, choice: Choice) {
+  proved require is_judged_fairly(@design, choice), @trains < Int.max_value()
+  claim @design == old @design and @top == old @top
+  claim @trains == old @trains + 1
+  claim @accepted == old @accepted + if accepts(@design, choice.train) { 1 } else { 0 }
+  claim every kept in @best { (old @best).has(kept) or kept == choice }
+  claim every rival: Choice {
+    if rival == choice or is_accounted_for(old @best, @top, rival) {
+      is_accounted_for(@best, @top, rival)
+    }
+  }
+
+  claim never panics
+  claim terminates
+
+  @trains += 1
+  if choice.clash is none { @accepted += 1 }
+  if @is_full and @best[@top - 1].rank() < choice.rank() { return }
+
+  @best.push(choice)
+  if @best.size / 2 >= @top {
+    proof fair_repeats_show_ties(@design, @best)
+    keep_best(edit @best, @top)
+    @is_full = @best.size == @top
+  }
 }
 
 // The train to recommend, if any is accepted.

@@ -1,5 +1,5 @@
 // Which gear trains the designer wants tried.
-import ./gears { Gears, max_count }
+import ./gears { Gears, Teeth, max_count }
 import ./tooth_counts { ToothCounts }
 import ./train { Train }
 import ./turns { TurnsRange }
@@ -16,6 +16,12 @@ pub data Search {
 
 // Whether the guide counts of every train that could be built multiply to no more than the limit.
 pub fn stays_in_limit(teeth: ToothCounts, stages: Stages, fixed: Gears?) -> Bool {
+  claim result == every one in teeth.counts {
+    spec so_far = (fixed?.guide else 1) * one
+    so_far <= max_count
+      and (stages == 1 or every other in teeth.counts { so_far * other <= max_count })
+  }
+
   teeth.counts.all(count => {
     (fixed?.guide else 1) * count * (if stages == 2 { count } else { 1 }) <= max_count
   })
@@ -30,7 +36,7 @@ spec fn Search.can_make(self, pair: Gears) -> Bool {
 pub spec fn Search.allows(self, train: Train) -> Bool {
   train.fixed == @fixed
     and @can_make(train.first)
-    and @is_in_range(train)
+    and (if @turns is some(turns) { turns.has(train.overall()) })
     and if train.second is some(second) {
       @stages == 2
         and @can_make(second)
@@ -41,27 +47,60 @@ pub spec fn Search.allows(self, train: Train) -> Bool {
 
 // Whether each train that's allowed is in the list once, and no other is.
 pub spec fn Search.is_listed_by(self, trains: [Train]) -> Bool {
-  every train: Train {
-    trains.count(listed => listed == train) == if @allows(train) { 1 } else { 0 }
-  }
+  every train: Train { times_in(trains, train) == Int(@allows(train)) }
+}
+
+pub spec fn times_in(trains: [Train], train: Train) -> Int {
+  trains.count(listed => listed == train)
+}
+
+// Whether the pair has one of these guides, or else the next guide and one of these spools.
+pub spec fn is_among(pair: Gears, guides: [Teeth], next_guide: Teeth, spools: [Teeth]) -> Bool {
+  guides.has(pair.guide) or (pair.guide == next_guide and spools.has(pair.spool))
 }
 
 // The allowed trains that have this as their first chosen pair.
 pub fn Search.trains_from(self, first: Gears) -> List<Train> {
   proved require @can_make(first)
   claim every train: Train {
-    result.count(listed => listed == train)
-      == if @allows(train) and train.first == first { 1 } else { 0 }
+    times_in(result, train) == Int(@allows(train) and train.first == first)
   }
+
+  claim result.size <= 1 + max_count
+  claim never panics
 
   var trains = List<Train>()
   alone = Train { fixed: @fixed, first }
   if @is_in_range(alone) { trains.push(alone) }
   if @stages == 1 { return trains }
 
-  for guide in @teeth.counts {
+  counts = @teeth.counts
+  prove counts.size <= 1000
+  for guide_at, guide in counts {
+    invariant trains.size <= 1 + 1000 * guide_at
+    invariant every train: Train {
+      times_in(trains, train) == Int(
+        @allows(train)
+          and train.first == first
+          and (if train.second is some(second) { counts[..guide_at].has(second.guide) })
+      )
+    }
+
+    prove not counts[..guide_at].has(guide)
     if guide < first.guide { continue }
-    for spool in @teeth.counts {
+    for spool_at, spool in counts {
+      invariant trains.size <= 1 + 1000 * guide_at + spool_at
+      invariant every train: Train {
+        times_in(trains, train) == Int(
+          @allows(train)
+            and train.first == first
+            and (if train.second is some(second) {
+              is_among(second, counts[..guide_at], guide, counts[..spool_at])
+            })
+        )
+      }
+
+      prove not counts[..spool_at].has(spool)
       if spool > guide or (guide == first.guide and spool < first.spool) { continue }
       train = Train { fixed: @fixed, first, second: Gears { guide, spool } }
       if @is_in_range(train) { trains.push(train) }

@@ -17,6 +17,31 @@ pub fn Train.overall(self) -> Gears {
   }
 }
 
+// The tooth counts, as they're read from left to right.
+spec fn Train.counts(self) -> [Int] {
+  pair_counts(@fixed) + pair_counts(@first) + pair_counts(@second)
+}
+
+spec fn pair_counts(stage: Gears?) -> [Int] {
+  pair = stage else return []
+  [Int(pair.guide), Int(pair.spool)]
+}
+
+// Fewer stages, then fewer teeth in all, then smaller counts from left to right.
+pub spec fn is_simpler(one: Train, other: Train) -> Bool {
+  (ones, others) = (one.counts(), other.counts())
+  if ones.size != others.size { return ones.size < others.size }
+  if ones.sum() != others.sum() { return ones.sum() < others.sum() }
+  any at in 0..ones.size {
+    ones[at] < others[at] and every before in 0..at { ones[before] == others[before] }
+  }
+}
+
+pub proof fn simpler_has_less_bulk(one: Train, other: Train) {
+  require one.fixed == other.fixed
+  claim if is_simpler(one, other) { one.bulk() < other.bulk() }
+}
+
 pub type Bulk = (Bool, Int, Int, Int, Int)
 
 // Of two trains from one search that make the same ratio, the one with the lower bulk is shown.

@@ -88,24 +88,35 @@ proof fn no_ratio_twice(design: Design, best: [Choice]) {
 }
 
 // What the final list owes to each train.
-spec fn has_its_due(design: Design, best: [Choice], top: Int, rival: Choice) -> Bool {
+spec fn has_its_due(design: Design, best: [Choice], top: Int, train: Train) -> Bool {
   best.size >= 1
     and (any choice in best {
-      same_ratio(choice.gears, rival.gears) and choice.train.bulk() <= rival.train.bulk()
-    } or (best.size == top and beats(best[top - 1], rival)))
-    and if keeps_clear(design, rival.gears, design.sweeps) {
+      same_ratio(choice.gears, train.overall()) and not is_simpler(train, choice.train)
+    } or (best.size == top and beats(best[top - 1], judge(design, train))))
+    and if accepts(design, train) {
       best[0].clash is none
-        and gaps.lowest_evenness(rival.gears, design.sweeps)
-          <= gaps.lowest_evenness(best[0].gears, design.sweeps)
+        and gaps.lowest_evenness(train.overall(), design.sweeps)
+          <= gaps.lowest_evenness(best[0].train.overall(), design.sweeps)
     }
 }
 
-proof fn gets_its_due(design: Design, best: [Choice], top: Int, rival: Choice) {
-  require is_in_order(best),
-    best.size <= top,
-    every choice in best { is_judged_fairly(design, choice) }
-  require is_judged_fairly(design, rival), is_accounted_for(best, top, rival)
-  claim has_its_due(design, best, top, rival)
+proof fn gets_its_due(design: Design, best: [Choice], top: Int, train: Train) {
+  spec rival = judge(design, train)
+
+  require is_in_order(best), best.size <= top, is_accounted_for(best, top, rival)
+  require every choice in best {
+    is_judged_fairly(design, choice) and choice.train.fixed == train.fixed
+  }
+
+  claim has_its_due(design, best, top, train)
 
   prove best.size >= 1 and not beats(rival, best[0])
+  prove every choice in best {
+    if covers(choice, rival) {
+      same_ratio(choice.gears, train.overall()) and not is_simpler(train, choice.train)
+    }
+  } by {
+    only_a_ratio_ties(design, choice, rival)
+    simpler_has_less_bulk(train, choice.train)
+  }
 }
