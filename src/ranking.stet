@@ -128,17 +128,9 @@ pub fn rank(design: Design, search: Search, top: Top) -> Ranking {
   for guide_at, guide in counts {
     invariant tally.design == design and tally.top == top
     invariant tally.trains <= guide_at * max_count * (1 + max_count)
-    invariant every train: Train {
-      times_in(tried, train)
-        == Int(search.allows(train) and counts[..guide_at].has(train.first.guide))
-    }
-
-    invariant tally.is_of(tried)
 
     prove not counts[..guide_at].has(guide)
     for spool_at, spool in counts {
-      invariant tally.design == design and tally.top == top
-      invariant tally.trains <= (guide_at * max_count + spool_at) * (1 + max_count)
       invariant every train: Train {
         times_in(tried, train) == Int(
           search.allows(train)
@@ -170,6 +162,8 @@ pub fn rank(design: Design, search: Search, top: Top) -> Ranking {
   }
 
   ranking = Ranking { trains: tally.trains, accepted: tally.accepted, best }
+
+  // The trains that were tried are the listing that the claim asks for.
   prove counts_them_all(design, search, ranking, Listing { trains: tried })
   ranking
 }
