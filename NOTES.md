@@ -64,7 +64,7 @@ The details:
   of gaps stops at whichever comes first.
 
 Options:
-- If an option other than `--teeth` is given twice, the last one counts.
+- If an option other than `--teeth` is given twice, the last one counts, and the first isn't read.
 - `--top` does nothing with `--gears`. `--turns`, `--fixed` and `--stages`, even `--stages 1`, are
   refused with it.
 - The ends of `--turns` are read as lengths are, so 2.5000 is 2.5, and 2.5001 is refused.

@@ -40,30 +40,57 @@ prints the gaps between passes for the best one.
         5      3/34     37.5%  1 x 3/34 (2.400 mm) + 3 x 5/34 (4.000 mm) + 2 x 8/34 (6.400 mm)
         6     24/34     37.5%  2 x 3/34 (2.400 mm) + 4 x 5/34 (4.000 mm) + 1 x 8/34 (6.400 mm)
 
-To see one pair in the same detail, even one that's rejected:
+A slow guide needs a second stage or a worm. Say how many turns a sweep you want, and allow two
+stages:
+
+    $ tmp/main --width 22 --line 0.28 --teeth 12-60 --stages 2 --turns 18-20 --sweeps 5 --top 3
+    Spool 22 mm wide, line 0.28 mm thick, clearance 0.28 mm, 5 sweeps
+
+    Accepted 38 of 239 gear trains with 18 to 20 turns a sweep. Each ratio is listed once, with its smallest gears:
+    rank        gears   turns  evenness   closest  repeat  verdict   continued fraction
+       1  51:12,59:13  19.288     40.5%  0.303 mm      52  accepted  [19; 3, 2, 7]
+       2  54:12,60:14  19.286     40.0%  0.321 mm       7  accepted  [19; 3, 2]
+       3  49:12,55:12  18.715     39.8%  0.322 mm     144  accepted  [18; 1, 2, 1, 1, 20]
+
+    The best choice is 51:12,59:13.
+    ...
+
+To see one pair or train in the same detail, even one that's rejected:
 
     $ tmp/main --width 22.25 --line 0.25 --gears 50:20
+    $ tmp/main --width 22 --line 0.28 --gears 8:1,17:14
 
 | Option | Meaning |
 |-|-|
 | `--width MM` | The spool's width between its flanges |
 | `--line MM` | The line's thickness |
 | `--teeth LIST` | The available tooth counts, such as `12-20,34,55`. If it's given again, the lists are added together |
-| `--gears GUIDE:SPOOL` | One pair, in place of `--teeth`, with the larger gear first |
+| `--gears TRAIN` | One train, in place of `--teeth`: one to three stages joined by commas. Each is GUIDE:SPOOL, with the larger gear first |
+| `--stages N` | With 2, every two pairs from `--teeth` are tried, as well as every single pair. By default, 1 |
+| `--fixed GUIDE:SPOOL` | A stage that the reel already has, such as a worm of `8:1`. It comes first in every train, and needn't be in `--teeth` |
+| `--turns LOW-HIGH` | Keeps only the trains that make this many turns a sweep, with any fixed stage. Both ends count |
 | `--clearance MM` | The least distance between the centers of passes. By default, the line's thickness |
 | `--sweeps N` | How many sweeps have to keep the clearance. By default, 10 |
 | `--top N` | How many ratios to list. By default, 10 |
 
-Lengths have up to three decimal places. Lengths, tooth counts and sweeps go up to a million, which
-keeps the arithmetic exact. Every pair is tried, so 1,000 tooth counts take about 0.1 s, and 10,000
-about 7 s. A million would take a day or so.
+`--stages`, `--fixed` and `--turns` can't be given with `--gears`.
 
-It exits with 0 if a ratio is accepted, 1 if none is, 2 for a wrong option, 3 if the output can't
-be written, and 141 if its reader goes away.
+Lengths and turns have up to three decimal places. They go up to a million, as do tooth counts,
+sweeps and the product of a train's guide counts, which keeps the arithmetic exact. A search that
+could build a larger train is refused, so two stages take gears of up to 1,000 teeth.
+
+Every pair is tried, so 1,000 tooth counts take about 0.1 s, and 10,000 about 6 s. A million would
+take a day or so. With two stages, `--teeth 10-120` takes about 0.1 s with `--turns 20-24`, and 3 s
+with no range. Twice as many counts take 16 times as long, so all 1,000 would take hours.
+
+It exits with 0 if a ratio is accepted, 1 if none is or none is in range, 2 for a wrong option, 3 if
+the output can't be written, and 141 if its reader goes away.
 
 ## Reading the output
 - A **sweep** is one trip of the guide, there and back. Gears 55:34 turn the spool 55/34 times in a
   sweep. Passes in the same direction are compared, so 6 sweeps give the start and 6 more passes.
+- A **train** is judged as the one pair whose counts are the products of its stages'. So 51:12,59:13
+  is 3009:156, and its gaps are in 156ths.
 - **Gaps** and misses are exact fractions of a turn. The millimeters beside them are the distance
   that this makes along the spool, rounded down. A gap of more than half a sweep says `full width`
   instead, since at some angle no line that goes that way lies between the flanges.
@@ -73,8 +100,13 @@ be written, and 141 if its reader goes away.
   which the pattern returns exactly.
 - **Rank:** accepted ratios come first, and then rejected ones by how long they last. Within that,
   higher evenness wins, then the later repeat, and then fewer turns.
+- A ratio's **smallest gears** are the train with the fewest stages, then the fewest teeth in all,
+  then the smallest counts from left to right. The line above the list counts every train in range.
 
-NOTES.md has the assumptions about the reel.
+**The line's slant is left out, so a fast guide on a thin arbor needs extra clearance.** Distances
+are along the spool, and square to the line they're smaller. For 1.6 turns a sweep on a spool 20 mm
+wide, that's 2.5% if it's 35 mm across, but 22% on an arbor of 10 mm. NOTES.md has the other
+assumptions about the reel.
 
 ## What's proved, and what's tested
 Proved, for all the gears and spools that the command takes:
@@ -92,29 +124,38 @@ Proved, for all the gears and spools that the command takes:
   more than fits between the flanges. A rejected ratio does lay two passes too close at some angle
   of the spool. An accepted one's passes keep the clearance at every angle from line that goes the
   same way, out or back.
-- **Ranking.** The list is in the order given above, and has only gears from the counts that were
-  read. Every ratio is listed once, with its smallest gears, unless the list is full of better
-  ones. Both counts of pairs are right.
-- **The recommendation.** It keeps the clearance, and no ratio that does is more even, to the 0.1%
-  that's printed. "No ratio keeps the clearance" is the answer if, and only if, that's true of
-  every pair with the larger gear on the guide.
+- **The search.** A train is listed, counted or recommended only if its exact ratio is in range, and
+  it's made of any fixed stage and then as many pairs as are allowed, from the counts that were
+  read. Every such train is counted once, and the count of accepted ones is right too. The check
+  for a search that's too large fails if, and only if, it could build a train over the limit.
+- **Ranking.** The list is in the order given above. Every ratio in range is listed once, with its
+  smallest gears, unless the list is full of better ones. So it never has two chosen pairs where
+  one would do. Each train is judged by its overall ratio, whether it's found or given to `--gears`.
+- **The recommendation.** It keeps the clearance, and no train in range that does is more even, to
+  the 0.1% that's printed. There's none if, and only if, every train in range is rejected. Then the
+  answer is "No gears make" the turns if nothing is in range, and otherwise "No ratio keeps the
+  clearance".
 - **The report.** The verdict's sentence has the right outcome, sweep and distance, and says
   "exactly" only of an exact repeat. The cells for the closest passes, the repeat, the verdict, and
   a layer's landing and evenness are right. Turns a sweep are rounded to the nearest thousandth,
   halves up. The exit code that's chosen is 0 if a ratio is accepted, and 1 if none is.
-- Ranking, examining one pair and wording their reports always come to an end, and can't crash,
+- Ranking, examining one train and wording their reports always come to an end, and can't crash,
   memory allowing.
 
 Where the proofs stop:
 - They take the reel to be as NOTES.md describes it, and look at the spool's angle in whole teeth.
   Which gaps say `full width` is only tested.
-- They begin once the options are read. Parsing and the defaults are only tested.
+- They begin once the options are read. Parsing, the defaults and the refusals are only tested.
+- The claims and the code share the function that multiplies out a train's overall ratio, so that's
+  only tested, as is reading a printed train back with `--gears`.
 - They end at the sentences and cells named above. The other cells, including the text of the gaps
-  and the table of repeats, are only tested. So are the line that names the best choice, which rows
-  and sections are printed, the layout, writing the output and passing on the exit code.
+  and the table of repeats, are only tested. So are the line above the list, the line that names the
+  best choice, which rows and sections are printed, the layout, writing the output and passing on
+  the exit code.
 
 The tests compare the command's whole output and exit code with those of a model that turns the
-gears a tooth at a time, and moves the guide between the flanges. That mostly covers up to 120 teeth
-and 40 sweeps. The printed gaps are also compared with sorted passes for gears of any size, and in
-one case after a million sweeps. The printed exact repeat is checked for gears of any size too.
+gears a tooth at a time, and moves the guide between the flanges. That mostly covers 40 sweeps, with
+up to 120 teeth in a pair, or 9 in each gear of a longer train. The printed gaps are also compared
+with sorted passes for gears of any size, and in one case after a million sweeps. The printed exact
+repeat is checked for gears of any size too.
 test/run.sh runs the built program on large inputs, and with output that can't be written.
