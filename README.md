@@ -130,7 +130,7 @@ Proved, for all the gears and spools that the command takes:
   for a search that's too large fails if, and only if, it could build a train over the limit.
 - **Ranking.** The list is in the order given above. Every ratio in range is listed once, with its
   smallest gears, unless the list is full of better ones. So it never has two chosen pairs where
-  one would do. Each train is judged by its overall ratio, whether it's found or given to `--gears`.
+  one would do. A train's row, and its exit code with `--gears`, go by its overall ratio.
 - **The recommendation.** It keeps the clearance, and no train in range that does is more even, to
   the 0.1% that's printed. There's none if, and only if, every train in range is rejected. Then the
   answer is "No gears make" the turns if nothing is in range, and otherwise "No ratio keeps the
@@ -145,9 +145,11 @@ Proved, for all the gears and spools that the command takes:
 Where the proofs stop:
 - They take the reel to be as NOTES.md describes it, and look at the spool's angle in whole teeth.
   Which gaps say `full width` is only tested.
-- They begin once the options are read. Parsing, the defaults and the refusals are only tested.
+- They begin once the options are read. Parsing, the defaults and refusing a command are only
+  tested.
 - The claims and the code share the function that multiplies out a train's overall ratio, so that's
-  only tested, as is reading a printed train back with `--gears`.
+  only tested. So are giving that ratio to the printed details, reading a printed train back with
+  `--gears`, and how the range is printed.
 - They end at the sentences and cells named above. The other cells, including the text of the gaps
   and the table of repeats, are only tested. So are the line above the list, the line that names the
   best choice, which rows and sections are printed, the layout, writing the output and passing on
