@@ -1,7 +1,11 @@
 # Notes
 
 ## Open questions about the spec
-None. The owner has settled the readings of SPEC.md, and they're among the rules below.
+- **Should `--present` ever say to keep gears that are rejected, or outside `--turns`?** The ticket
+  goes by evenness alone, and such gears can be as even as the best choice. But "Keep your gears."
+  recommends them, which rules 6 and 8 forbid. So for those the last line is "Change to ...",
+  whatever the two figures are. The ticket allows just two lines, so no reason is printed. Should
+  one be?
 
 ## Rules that must always hold
 1. A reported repeat is the first sweep at which the pattern returns exactly.
@@ -12,12 +16,16 @@ None. The owner has settled the readings of SPEC.md, and they're among the rules
 5. A near repeat comes closer to the start than every sweep before it, and none is left out.
 6. A rejected ratio is never recommended, or ranked above an accepted one.
 7. If the gears can make an accepted ratio within the range of `--turns`, the best one is
-   recommended. No ratio in range is left off the list in favor of a worse one.
+   recommended as the best choice. No ratio in range is left off the list in favor of a worse one.
 8. Nothing outside the range of `--turns` is listed, counted or recommended.
 9. A train's verdict, repeats and gaps are those of its overall ratio, and the same when it's given
    to `--gears`.
 10. Every listed train is made of the designer's gears, and never has two chosen pairs where one
     would do.
+11. The evenness shown for the gears of `--present` is the one that their ratio would have in the
+    list.
+12. `--present` only adds its lines. The rest of the output and the exit code are as they are
+    without it.
 
 ## Other rules that a user would notice
 The reel:
@@ -62,6 +70,11 @@ The details:
 - A miss of less than 0.001 mm prints as 0.000 mm.
 - The table of repeats runs to the exact repeat, even if that's after the chosen sweeps. The table
   of gaps stops at whichever comes first.
+
+The present gears:
+- They're kept if they're accepted, in the range of `--turns`, and no more than 2.0 points less even
+  than the best choice. The figures are compared as they're printed, so 39.1% is kept against 41.1%.
+- They needn't have the stage that `--fixed` gives, or keep to `--stages`.
 
 Options:
 - If an option other than `--teeth` is given twice, the last one counts, and the first isn't read.
