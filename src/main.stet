@@ -18,11 +18,13 @@ data Options {
   stages: Stages?,  // the most pairs to choose from --teeth, 1 or 2 (1 by default)
   fixed: Gears?,  // a stage that the reel already has, such as a worm of 8:1
   turns: TurnsRange?,  // keep only gears that make this many turns a sweep, such as 18-20
+  present: Train?,  // the whole train that the reel has now, to compare with the best choice
   clearance: Length?,  // the least distance between the centers of passes (--line by default)
   sweeps: Sweeps = 10,  // how many sweeps, there and back, have to keep the clearance
   top: Top = 10,  // how many ratios to list
 }
   where 0 < line < width, "--line has to be more than 0, and less than --width",
+    gears is none or present is none, "--present can't be given with --gears",
     gears is none or (stages is none and fixed is none and turns is none),
     "--stages, --fixed and --turns can't be given with --gears"
 
@@ -33,6 +35,7 @@ Options is cli.Cli {
   gears as "--gears TRAIN",
   fixed as "--fixed GUIDE:SPOOL",
   turns as "--turns LOW-HIGH",
+  present as "--present TRAIN",
   clearance as "--clearance MM"
 }
 
@@ -45,7 +48,7 @@ table Exit    | code: u8 {
 
 data Answer { text: Text, exit: Exit }
 
-fn choose(design: Design, search: Search, top: Top) -> Answer {
+fn choose(design: Design, search: Search, top: Top, present: Train?) -> Answer {
   claim result.exit.code == if ranking.rejects_all(design, search) { 1 } else { 0 }
   claim if ranking.rejects_all(design, search) {
     if search.turns is some(turns) and every train: Train { not search.allows(train) } {
@@ -56,7 +59,9 @@ fn choose(design: Design, search: Search, top: Top) -> Answer {
   } else {
     any pick: Train {
       ranking.is_best(design, search, pick)
-        and result.text.ends_with(report.recommendation(design, pick))
+        and result.text.ends_with(
+          report.recommendation(design, pick) + comparison(design, present, pick)
+        )
     }
   }
 
@@ -70,7 +75,14 @@ fn choose(design: Design, search: Search, top: Top) -> Answer {
 
   choices = report.choices(design, search, ranked)
   pick = ranked.pick() else return Answer { text: "{choices}\n{report.no_pick}", exit: :rejected }
-  Answer { text: "{choices}\n{report.recommendation(design, pick)}", exit: :accepted }
+  ending = report.recommendation(design, pick) + comparison(design, present, pick)
+  Answer { text: "{choices}\n{ending}", exit: :accepted }
+}
+
+// What --present adds after the best choice.
+fn comparison(design: Design, present: Train?, pick: Train) -> Text {
+  train = present else return ""
+  "\n{report.comparison(ranking.judge(design, train), ranking.judge(design, pick))}"
 }
 
 fn examine(design: Design, train: Train) -> Answer {
@@ -117,7 +129,7 @@ fn main() -> u8 {
       }
 
       search = Search { teeth, stages, fixed: options.fixed, turns: options.turns }
-      choose(design, search, options.top)
+      choose(design, search, options.top, options.present)
     }
     ([], some(train)) => examine(design, train)
     else => return refuse("give either --teeth or --gears")

@@ -165,6 +165,7 @@ test "--help lists the options" with scenarios {
       --stages N           the most pairs to choose from --teeth, 1 or 2 (1 by default)
       --fixed GUIDE:SPOOL  a stage that the reel already has, such as a worm of 8:1
       --turns LOW-HIGH     keep only gears that make this many turns a sweep, such as 18-20
+      --present TRAIN      the whole train that the reel has now, to compare with the best choice
       --clearance MM       the least distance between the centers of passes (--line by default)
       --sweeps N           how many sweeps, there and back, have to keep the clearance (10 by default)
       --top N              how many ratios to list (10 by default)
@@ -595,5 +596,80 @@ test "a malformed --stages is refused" with scenarios {
     expect run("--teeth 21,55 --stages {each(-1, 0, 3)}") == refusal("--stages: has to be 1 or 2")
     expect run("--teeth 21,55 --stages {each("two", "1.5")}")
       == refusal("--stages has to be an integer")
+  })
+}
+
+// What --present adds to the output of a search, which has to be the same otherwise.
+fn added_by(present: Str, search: Str) -> Text {
+  plain = run_command(search)
+  compared = run_command("{search} --present {present}")
+  expect compared.exit_code == plain.exit_code and compared.stderr == ""
+  compared.stdout.strip_prefix(plain.stdout) else panic("the rest of the output changed")
+}
+
+// The best choice is 31:24, with an evenness of 41.1%.
+const small_search = "--width 22.25 --line 0.25 --teeth 24-31 --sweeps 3 --top 2"
+
+test "the present gears' evenness follows the best choice" with scenarios {
+  with_tool(() => {
+    expect added_by("41:32", small_search)
+      == "\nYour gears 41:32 have an evenness of 39.1%, and the best choice has 41.1%.\n"
+  })
+}
+
+test "the present stages are printed in the order given" with scenarios {
+  present = each("41:32,9:9", "9:9,41:32", "82:64,9:9,7:7")
+  with_tool(() => {
+    expect added_by(present, small_search)
+      .starts_with("\nYour gears {present} have an evenness of 39.1%, ")
+  })
+}
+
+test "a listed train has the same evenness as the present gears" (
+  asked: Asked,
+  given: [FewTeeth; 3],
+) with scenarios {
+  teeth = given.map(count => "{count}").join(",")
+  search = "{asked.options()} --teeth {teeth} --stages 2 --fixed 69:4"
+  with_tool(() => {
+    listed = run_command(search)
+    if listed.exit_code != 0 { return }
+    for row in listed.stdout.lines()[4..] {
+      [_, train, _, evenness, ..] = row.words().list() else break
+      expect added_by(train, search)
+        .starts_with("\nYour gears {train} have an evenness of {evenness}, ")
+    }
+  })
+}
+
+test "--present adds nothing if there's no best choice" with scenarios {
+  search = "--width 22.25 --line 0.25 --teeth 20,50 {each("", "--turns 8-9")}"
+  with_tool(() => {
+    expect run_command(search).exit_code == 1
+    expect added_by("55:34", search) == ""
+  })
+}
+
+test "a malformed or oversized --present is refused" with scenarios {
+  present = each("21:55", "55", "55:0", "55:21,", "2:1,2:1,2:1,2:1", "1001:1000,1000:999")
+  with_tool(() => {
+    expect run("--teeth 21,55 --present {present}") == refusal(
+      "--present has to be one to three pairs of tooth counts, as in 55:21 or 51:12,59:13. "
+        + "The larger of each comes first, and those can't multiply to more than 1000000"
+    )
+  })
+}
+
+test "--present is refused with --gears" with scenarios {
+  with_tool(() => {
+    expect run("--gears 55:21 --present 55:34 {each("", "--teeth 21,55", "--turns 1-2")}")
+      == refusal("--present can't be given with --gears")
+  })
+}
+
+test "the last --present counts" with scenarios {
+  with_tool(() => {
+    expect run("--teeth 21,55 --present {each("50:20", "1:2")} --present 55:34")
+      == run("--teeth 21,55 --present 55:34")
   })
 }

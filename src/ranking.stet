@@ -239,7 +239,8 @@ pub fn Ranking.pick(self) -> Train? {
   if best.clash is none { best.train } else { none }
 }
 
-fn judge(design: Design, train: Train) -> Choice {
+// What the list says of a train, or would if it were there.
+pub fn judge(design: Design, train: Train) -> Choice {
   claim result.train == train and is_judged_fairly(design, result)
   claim never panics
   claim terminates

@@ -55,6 +55,11 @@ pub fn recommendation(design: Design, pick: Train) -> Text {
   "The best choice is {pick}.\n{details(design, pick)}"
 }
 
+pub fn comparison(present: Choice, best: Choice) -> Text {
+  "Your gears {present.train} have an evenness of {present.evenness}%, "
+    + "and the best choice has {best.evenness}%.\n"
+}
+
 pub const no_pick =
   "No ratio keeps the clearance. Try fewer sweeps, less clearance or other gears.\n"
 
