@@ -60,7 +60,7 @@ fn choose(design: Design, search: Search, top: Top, present: Train?) -> Answer {
     any pick: Train {
       ranking.is_best(design, search, pick)
         and result.text.ends_with(
-          report.recommendation(design, pick) + comparison(design, present, pick)
+          report.recommendation(design, pick) + comparison(design, search, present, pick)
         )
     }
   }
@@ -75,14 +75,14 @@ fn choose(design: Design, search: Search, top: Top, present: Train?) -> Answer {
 
   choices = report.choices(design, search, ranked)
   pick = ranked.pick() else return Answer { text: "{choices}\n{report.no_pick}", exit: :rejected }
-  ending = report.recommendation(design, pick) + comparison(design, present, pick)
+  ending = report.recommendation(design, pick) + comparison(design, search, present, pick)
   Answer { text: "{choices}\n{ending}", exit: :accepted }
 }
 
 // What --present adds after the best choice.
-fn comparison(design: Design, present: Train?, pick: Train) -> Text {
+fn comparison(design: Design, search: Search, present: Train?, pick: Train) -> Text {
   train = present else return ""
-  "\n{report.comparison(ranking.judge(design, train), ranking.judge(design, pick))}"
+  "\n{report.comparison(search, ranking.judge(design, train), ranking.judge(design, pick))}"
 }
 
 fn examine(design: Design, train: Train) -> Answer {

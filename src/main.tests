@@ -221,6 +221,7 @@ fn expect_report_of_request(asked: Asked, request: Request, top: SmallTop?) {
   var options = "--teeth {request.counts.map(count => "{count}").join(",")}"
   if request.stages != 1 { options.add(" --stages {request.stages}") }
   if request.fixed is some(fixed) { options.add(" --fixed {model.name([fixed])}") }
+  if request.present is some(present) { options.add(" --present {model.name(present)}") }
   if request.turns is some((low, high)) {
     options.add(" --turns {F64(low) / 1000.0}-{F64(high) / 1000.0}")
   }
@@ -610,11 +611,126 @@ fn added_by(present: Str, search: Str) -> Text {
 // The best choice is 31:24, with an evenness of 41.1%.
 const small_search = "--width 22.25 --line 0.25 --teeth 24-31 --sweeps 3 --top 2"
 
-test "the present gears' evenness follows the best choice" with scenarios {
+test "the comparison follows the details of the best choice" with scenarios {
+  stdout = """
+    Spool 22.25 mm wide, line 0.25 mm thick, clearance 0.25 mm, 3 sweeps
+
+    Accepted 28 of 36 gear pairs. Each ratio is listed once, with its smallest gears:
+    rank  gears  turns  evenness   closest  repeat  verdict   continued fraction
+       1  31:24  1.292     41.1%  4.258 mm      24  accepted  [1; 3, 2, 3]
+       2  30:24  1.250     33.3%  8.800 mm       4  accepted  [1; 4]
+
+    The best choice is 31:24.
+    Gears 31:24 make 1.292 turns a sweep, or [1; 3, 2, 3].
+    Accepted: the closest passes are 4.258 mm apart.
+
+    Repeats, in fractions of a turn (and along the spool):
+    sweep  turns  misses the start by
+        1      1  7/24 (9.935 mm)
+        3      4  3/24 (4.258 mm)
+        7      9  1/24 (1.419 mm)
+       24     31  nothing: the pattern repeats exactly
+
+    Gaps between passes as the layers build up:
+    sweep  lands at  evenness  gaps
+        1      7/24     41.1%  1 x 7/24 (9.935 mm) + 1 x 17/24 (full width)
+        2     14/24     70.0%  2 x 7/24 (9.935 mm) + 1 x 10/24 (14.193 mm)
+        3     21/24     42.8%  1 x 3/24 (4.258 mm) + 3 x 7/24 (9.935 mm)
+
+    Your gears 41:32 have an evenness of 39.1%, and the best choice has 41.1%.
+    Keep your gears.
+
+    """
+
   with_tool(() => {
-    expect added_by("41:32", small_search)
-      == "\nYour gears 41:32 have an evenness of 39.1%, and the best choice has 41.1%.\n"
+    expect run_command("{small_search} --present 41:32") == CommandResult { stdout }
   })
+}
+
+fn advised(present: Str, mine: Str, best: Str, last_line: Str) -> Text {
+  "\nYour gears {present} have an evenness of {mine}, and the best choice has {best}.\n{last_line}\n"
+}
+
+test "gears are kept if they're 2.0 points below the best, but not 2.1" with scenarios {
+  with_tool(() => {
+    expect added_by("41:32", small_search) == advised("41:32", "39.1%", "41.1%", "Keep your gears.")
+    expect added_by("73:57", small_search) == advised("73:57", "39.0%", "41.1%", "Change to 31:24.")
+  })
+}
+
+test "gears that are more even than the best choice are kept" with scenarios {
+  with_tool(() => {
+    expect added_by("28:20", "--width 22.25 --line 0.25 --teeth 13,21,34,55 --sweeps 4 --top 1")
+      == advised("28:20", "50.0%", "40.0%", "Keep your gears.")
+  })
+}
+
+test "the fixed stage isn't added to the present gears" with scenarios {
+  search = "--width 22 --line 0.28 --teeth 12-60 --fixed 8:1 --turns 12-14 --sweeps 6 --top 2"
+  with_tool(() => {
+    expect added_by("8:1,56:33", search)
+      == advised("8:1,56:33", "35.7%", "40.0%", "Change to 8:1,27:17.")
+    expect added_by("216:17", search) == advised("216:17", "40.0%", "40.0%", "Keep your gears.")
+  })
+}
+
+test "a present train is compared with the best of two stages" with scenarios {
+  search = "--width 22 --line 0.28 --teeth 12-60 --stages 2 --turns 18-20 --sweeps 5 --top 1"
+  with_tool(() => {
+    expect added_by("60:14,54:12", search)
+      == advised("60:14,54:12", "40.0%", "40.5%", "Keep your gears.")
+  })
+}
+
+test "rejected gears aren't kept, however even they are" with scenarios {
+  // 79:24 is as even as 31:24, but its closest passes are only 1.670 mm apart.
+  with_tool(() => {
+    expect added_by("79:24", "{small_search} --clearance 1.67")
+      == advised("79:24", "41.1%", "41.1%", "Keep your gears.")
+    expect added_by("79:24", "{small_search} --clearance 1.671")
+      == advised("79:24", "41.1%", "41.1%", "Change to 31:24.")
+  })
+}
+
+test "gears outside --turns aren't kept, however even they are" with scenarios {
+  // 41:32 makes 1.28125 turns a sweep, and 79:24 makes a little less than 3.292.
+  with_tool(() => {
+    expect added_by("41:32", "{small_search} --turns 1.281-2").ends_with("Keep your gears.\n")
+    expect added_by("41:32", "{small_search} --turns 1.282-2").ends_with("Change to 31:24.\n")
+    expect added_by("79:24", "{small_search} --turns 1-3.292").ends_with("Keep your gears.\n")
+    expect added_by("79:24", "{small_search} --turns 1-3.291").ends_with("Change to 31:24.\n")
+  })
+}
+
+test "the report with a present pair is the model's" (
+  asked: Asked,
+  given: [SmallGear; 6],
+  one: FewTeeth,
+  other: FewTeeth,
+  top: SmallTop?,
+) with scenarios {
+  counts = Set.of(given.map(count => Teeth(count))).keys()
+  request = Request { counts, present: [gears_of(one, other)] }
+  with_tool(() => expect_report_of_request(asked, request, top))
+}
+
+type StageCount = Int where 1 <= it <= 3
+
+test "the report with a present train and a range is the model's" (
+  asked: Asked,
+  given: [SmallGear; 6],
+  worm: (TinyGear, TinyGear)?,
+  ends: [(u8, Nudge); 2],
+  pairs: [(TinyGear, TinyGear); 3],
+  stages: StageCount,
+) with scenarios {
+  request = Request {
+    counts: Set.of(given.map(count => Teeth(count))).keys(),
+    fixed: worm.map(((one, other)) => gears_of(one, other)),
+    present: pairs.first_items(stages).map(((one, other)) => gears_of(one, other)),
+  }
+
+  with_tool(() => expect_report_of_request(asked, narrowed(request, ends), none))
 }
 
 test "the present stages are printed in the order given" with scenarios {
@@ -668,8 +784,9 @@ test "--present is refused with --gears" with scenarios {
 }
 
 test "the last --present counts" with scenarios {
+  search = "--width 22.25 --line 0.25 --teeth 13,21,34,55 --sweeps 6 --top 1"
   with_tool(() => {
-    expect run("--teeth 21,55 --present {each("50:20", "1:2")} --present 55:34")
-      == run("--teeth 21,55 --present 55:34")
+    expect added_by("{each("50:20", "1:2")} --present 55:21", search)
+      == advised("55:21", "37.5%", "37.5%", "Keep your gears.")
   })
 }

@@ -128,6 +128,7 @@ pub data Request {
   stages: Int = 1,
   fixed: Gears? = none,
   turns: (Int, Int)? = none,
+  present: List<Gears>? = none,
 }
 
 // The stages of every train that's in range.
@@ -151,11 +152,12 @@ pub fn trains(request: Request) -> List<List<Gears>> {
     for edit stages in found { stages.insert(0, fixed) }
   }
 
-  (low, high) = request.turns else return found
-  found.filter(stages => {
-    gears = overall(stages)
-    F64(low) <= F64(1000 * gears.guide) / F64(gears.spool) <= F64(high)
-  })
+  found.filter(stages => is_in_range(request, overall(stages)))
+}
+
+pub fn is_in_range(request: Request, gears: Gears) -> Bool {
+  (low, high) = request.turns else return true
+  F64(low) <= F64(1000 * gears.guide) / F64(gears.spool) <= F64(high)
 }
 
 // Fewest stages, then fewest teeth in all, then the smallest counts from left to right.

@@ -39,7 +39,9 @@ pub fn of_request(design: Design, request: Request, top: Int) -> Text {
   ending = if accepted == 0 {
     "No ratio keeps the clearance. Try fewer sweeps, less clearance or other gears.\n"
   } else {
-    "The best choice is {model.name(ratios[0])}.\n" + details(design, ratios[0])
+    "The best choice is {model.name(ratios[0])}.\n"
+      + details(design, ratios[0])
+      + comparison(design, request, ratios[0])
   }
 
   heading(design)
@@ -48,6 +50,22 @@ pub fn of_request(design: Design, request: Request, top: Int) -> Text {
     + ". Each ratio is listed once, with its smallest gears:\n"
     + unicode.format_table(rows, [:right, :right, :right, :right, :right, :right])
     + "\n{ending}"
+}
+
+fn comparison(design: Design, request: Request, best: [Gears]) -> Text {
+  present = request.present else return ""
+  gears = model.overall(present)
+  mine = model.worst_evenness(gears, design.sweeps)
+  theirs = model.worst_evenness(model.overall(best), design.sweeps)
+  is_ruled_out =
+    model.first_clash(design, gears) is not none or not model.is_in_range(request, gears)
+  "\nYour gears {model.name(present)} have an evenness of {percent(mine)}, "
+    + "and the best choice has {percent(theirs)}.\n"
+    + if is_ruled_out or mine + 20 < theirs {
+      "Change to {model.name(best)}.\n"
+    } else {
+      "Keep your gears.\n"
+    }
 }
 
 fn heading(design: Design) -> Text {

@@ -1,6 +1,7 @@
 // The text that the command prints. Distances around the spool are exact fractions of a turn, so
 // that a reader can add them up.
 import unicode
+import ./advice
 import ./fraction { Count }
 import ./gaps
 import ./gears { Gears, Sweeps, distance, position }
@@ -55,9 +56,11 @@ pub fn recommendation(design: Design, pick: Train) -> Text {
   "The best choice is {pick}.\n{details(design, pick)}"
 }
 
-pub fn comparison(present: Choice, best: Choice) -> Text {
+pub fn comparison(search: Search, present: Choice, best: Choice) -> Text {
+  keeps = advice.should_keep(search, present, best)
   "Your gears {present.train} have an evenness of {present.evenness}%, "
     + "and the best choice has {best.evenness}%.\n"
+    + if keeps { "Keep your gears.\n" } else { "Change to {best.train}.\n" }
 }
 
 pub const no_pick =

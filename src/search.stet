@@ -110,7 +110,7 @@ pub fn Search.trains_from(self, first: Gears) -> List<Train> {
   trains
 }
 
-fn Search.is_in_range(self, train: Train) -> Bool {
+pub fn Search.is_in_range(self, train: Train) -> Bool {
   turns = @turns else return true
   turns.has(train.overall())
 }
