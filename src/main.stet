@@ -1,5 +1,7 @@
 import cli
 import io
+import ./advice
+import ./gaps { Percent, lowest_evenness }
 import ./gears { Gears, Sweeps }
 import ./lay { Design, Length }
 import ./ranking { Top }
@@ -81,8 +83,33 @@ fn choose(design: Design, search: Search, top: Top, present: Train?) -> Answer {
 
 // What --present adds after the best choice.
 fn comparison(design: Design, search: Search, present: Train?, pick: Train) -> Text {
+  claim if present is some(train) {
+    spec mine = Percent.units(lowest_evenness(train.overall(), design.sweeps))
+    spec best = Percent.units(lowest_evenness(pick.overall(), design.sweeps))
+    result
+      == "\nYour gears {train} have an evenness of {mine}%, and the best choice has {best}%.\n"
+        + if advice.is_good_enough(design, search, train, pick) {
+          "Keep your gears.\n"
+        } else {
+          "Change to {pick}.\n"
+        }
+  } else {
+    result == ""
+  }
+
   train = present else return ""
   "\n{report.comparison(search, ranking.judge(design, train), ranking.judge(design, pick))}"
+}
+
+pub proof fn present_only_adds(design: Design, search: Search, top: Top, present: Train) {
+  spec plain = choose(design, search, top, none)
+  spec compared = choose(design, search, top, present)
+  claim compared.exit == plain.exit
+  claim if ranking.rank(design, search, top).pick() is some(pick) {
+    compared.text == plain.text + comparison(design, search, present, pick)
+  } else {
+    compared.text == plain.text
+  }
 }
 
 fn examine(design: Design, train: Train) -> Answer {

@@ -36,6 +36,7 @@ fn choice_row(design: Design, place: Int, choice: Choice) -> List<Text> {
     (result[6] == "accepted") == keeps_clear(design, choice.gears, design.sweeps)
   }
 
+  claim result[3] == "{choice.evenness}%"
   claim result[5] == "{choice.repeat.sweeps}"
   claim if choice.clash is some(first) { result[6] == "rejected at sweep {first}" }
 

@@ -1,5 +1,5 @@
 // How many turns the spool should make in a sweep.
-import ./gears { Gears, max_count }
+import ./gears { Gears, max_count, same_ratio }
 
 pub type Turns = Decimal(3)
 pub type Limit = Turns where 1 <= it <= max_count
@@ -14,6 +14,14 @@ pub fn TurnsRange.has(self, gears: Gears) -> Bool {
       and (1000 * gears.guide).ceil_div(gears.spool) <= @high.units)
 
   @low.units * gears.spool <= 1000 * gears.guide <= @high.units * gears.spool
+}
+
+pub proof fn range_goes_by_ratio(range: TurnsRange, one: Gears, other: Gears) {
+  require same_ratio(one, other), range.has(one)
+  claim range.has(other)
+
+  prove range.low.units * other.spool * one.spool <= 1000 * other.guide * one.spool
+  prove 1000 * other.guide * one.spool <= range.high.units * other.spool * one.spool
 }
 
 pub TurnsRange is Shown {
