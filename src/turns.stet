@@ -20,7 +20,10 @@ pub proof fn range_goes_by_ratio(range: TurnsRange, one: Gears, other: Gears) {
   require same_ratio(one, other), range.has(one)
   claim range.has(other)
 
+  // It reaches the low end, with both sides scaled by the first spool.
   prove range.low.units * other.spool * one.spool <= 1000 * other.guide * one.spool
+
+  // Nor does it pass the high end.
   prove 1000 * other.guide * one.spool <= range.high.units * other.spool * one.spool
 }
 

@@ -33,7 +33,7 @@ proof fn passes_meet(gears: Gears, earlier: Int, later: Int) {
 
   // Either of the two may be the one that begins behind.
   angle_from_start(gears, later, apart)
-  angle_from_start(gears, earlier, apart)
+  angle_from_start(gears, earlier, apart)  // This is for when the earlier one does.
 }
 
 proof fn angle_from_start(gears: Gears, pass: Int, teeth: Int) {
