@@ -53,6 +53,12 @@ expect_exit 0 --width 1000000 --line 0.001 --teeth 1,999,1000 --stages 2 --turns
   --clearance 0
 expect_text "The best choice is 1000:1,1000:1."
 
+# A present train that's just at the limit, with half a million sweeps. It repeats before the last.
+expect_exit 0 --width 1000000 --line 0.001 --teeth 514229,832040 --sweeps 514228 \
+  --present 100:99,100:91,100:37
+expect_text "Your gears 100:99,100:91,100:37 have an evenness of 0.0%, and the best choice has 33.3%."
+expect_text "Change to 832040:514229."
+
 # Millions of trains, with a range and without. The first has to take a few seconds at most.
 started=$(date +%s)
 expect_exit 1 --width 22 --line 0.28 --teeth 10-120 --stages 2 --turns 20-24
