@@ -55,6 +55,19 @@ stages:
     The best choice is 51:12,59:13.
     ...
 
+To see whether new gears are worth cutting, give the ones that the reel has now:
+
+    $ tmp/main --width 22.25 --line 0.25 --teeth 24-31 --sweeps 3 --present 41:32
+    ...
+
+    Your gears 41:32 have an evenness of 39.1%, and the best choice has 41.1%.
+    Keep your gears.
+
+If yours are more than 2.0 points below the best choice, the last line names it, as in
+`Change to 31:24.` **It also does if yours are rejected, or outside `--turns`, however even they
+are.** Give them to `--gears` to see their turns and their verdict. If there's no best choice,
+nothing is added. The list, its count and the exit code are as they are without `--present`.
+
 To see one pair or train in the same detail, even one that's rejected:
 
     $ tmp/main --width 22.25 --line 0.25 --gears 50:20
@@ -69,11 +82,12 @@ To see one pair or train in the same detail, even one that's rejected:
 | `--stages N` | With 2, every two pairs from `--teeth` are tried, as well as every single pair. By default, 1 |
 | `--fixed GUIDE:SPOOL` | A stage that the reel already has, such as a worm of `8:1`. It comes first in every train, and needn't be in `--teeth` |
 | `--turns LOW-HIGH` | Keeps only the trains that make this many turns a sweep, with any fixed stage. Both ends count |
+| `--present TRAIN` | The gears that the reel has now, written as for `--gears`, to compare with the best choice. It's the whole train, so `--fixed` isn't added to it, and its counts needn't be in `--teeth` |
 | `--clearance MM` | The least distance between the centers of passes. By default, the line's thickness |
 | `--sweeps N` | How many sweeps have to keep the clearance. By default, 10 |
 | `--top N` | How many ratios to list. By default, 10 |
 
-`--stages`, `--fixed` and `--turns` can't be given with `--gears`.
+`--stages`, `--fixed`, `--turns` and `--present` can't be given with `--gears`.
 
 Lengths and turns have up to three decimal places. They go up to a million, as do tooth counts,
 sweeps and the product of a train's guide counts, which keeps the arithmetic exact. A search that
@@ -124,10 +138,10 @@ Proved, for all the gears and spools that the command takes:
   more than fits between the flanges. A rejected ratio does lay two passes too close at some angle
   of the spool. An accepted one's passes keep the clearance at every angle from line that goes the
   same way, out or back.
-- **The search.** A train is listed, counted or recommended only if its exact ratio is in range, and
-  it's made of any fixed stage and then as many pairs as are allowed, from the counts that were
-  read. Every such train is counted once, and the count of accepted ones is right too. The check
-  for a search that's too large fails if, and only if, it could build a train over the limit.
+- **The search.** A train is listed, counted or picked as the best only if its exact ratio is in
+  range, and it's made of any fixed stage and then as many pairs as are allowed, from the counts
+  that were read. Every such train is counted once, and the count of accepted ones is right too. The
+  check for a search that's too large fails if, and only if, it could build a train over the limit.
 - **Ranking.** The list is in the order given above. Every ratio in range is listed once, with its
   smallest gears, unless the list is full of better ones. So it never has two chosen pairs where
   one would do. A train's row, and its exit code with `--gears`, go by its overall ratio.
@@ -135,10 +149,15 @@ Proved, for all the gears and spools that the command takes:
   the 0.1% that's printed. There's none if, and only if, every train in range is rejected. Then the
   answer is "No gears make" the turns if nothing is in range, and otherwise "No ratio keeps the
   clearance".
+- **Your present gears.** Both figures are the lowest evenness of the real gaps, and yours is the
+  one that its ratio has in the list, if it's there. You're told to keep your gears if, and only if,
+  they keep the clearance, are in range, and are no more than 2.0 points below the best choice. So
+  you're never told to change to the ratio that you have. The answer to a search is the same as
+  without `--present`, exit code included, but for those lines after a best choice.
 - **The report.** The verdict's sentence has the right outcome, sweep and distance, and says
-  "exactly" only of an exact repeat. The cells for the closest passes, the repeat, the verdict, and
-  a layer's landing and evenness are right. Turns a sweep are rounded to the nearest thousandth,
-  halves up. The exit code that's chosen is 0 if a ratio is accepted, and 1 if none is.
+  "exactly" only of an exact repeat. The cells for the evenness, the closest passes, the repeat, the
+  verdict, and a layer's landing and evenness are right. Turns a sweep are rounded to the nearest
+  thousandth, halves up. The exit code that's chosen is 0 if a ratio is accepted, and 1 if none is.
 - Ranking, examining one train and wording their reports always come to an end, and can't crash,
   memory allowing.
 
@@ -149,7 +168,7 @@ Where the proofs stop:
   tested.
 - The claims and the code share the function that multiplies out a train's overall ratio, so that's
   only tested. So are giving that ratio to the printed details, reading a printed train back with
-  `--gears`, and how the range is printed.
+  `--gears`, and how a train and the range are printed.
 - They end at the sentences and cells named above. The other cells, including the text of the gaps
   and the table of repeats, are only tested. So are the line above the list, the line that names the
   best choice, which rows and sections are printed, the layout, writing the output and passing on
