@@ -125,54 +125,55 @@ assumptions about the reel.
 ## What's proved, and what's tested
 Proved, for all the gears and spools that the command takes:
 - **Repeats.** The repeat is the first sweep at which the pattern returns exactly, and no pass lands
-  on another before it. Each near repeat comes closer to the start than every sweep before it, by
-  the miss that's given, at the nearest whole turn. They're in order, and none is left out. The
-  continued fraction equals the ratio.
-- **Gaps.** After any sweep, there's one gap for each pass, and the gaps add up to one full turn.
-  Every size, and how many there are of it, is that of the real gaps between neighboring passes.
-  The evenness, and its lowest value over the chosen sweeps, are those of the real gaps too.
+  on another before it. A near repeat comes closer to the start than every sweep before it. Each has
+  the right turns and miss, they're in order, and none is left out. The continued fraction equals
+  the ratio.
+- **Gaps.** After any sweep, there's one gap for each pass, and they add up to one full turn. Their
+  sizes and counts are those of the real gaps between neighboring passes. The evenness, and its
+  lowest value over the chosen sweeps, come from those gaps.
 - **Rejection.** A ratio is rejected if, and only if, two passes land closer than the clearance
-  within the chosen sweeps, and the sweep that's named is the first to do so. With any clearance
+  within the chosen sweeps. The sweep that's named is the first to do so. So with any clearance
   above 0, an accepted ratio never lays one pass exactly on another within those sweeps.
-- **Millimeters.** A distance is how far the guide really moves in it, rounded down, and is never
-  more than fits between the flanges. A rejected ratio does lay two passes too close at some angle
-  of the spool. An accepted one's passes keep the clearance at every angle from line that goes the
-  same way, out or back.
-- **The search.** A train is listed, counted or picked as the best only if its exact ratio is in
-  range, and it's made of any fixed stage and then as many pairs as are allowed, from the counts
-  that were read. Every such train is counted once, and the count of accepted ones is right too. The
-  check for a search that's too large fails if, and only if, it could build a train over the limit.
-- **Ranking.** The list is in the order given above. Every ratio in range is listed once, with its
-  smallest gears, unless the list is full of better ones. So it never has two chosen pairs where
-  one would do. A train's row, and its exit code with `--gears`, go by its overall ratio.
-- **The recommendation.** It keeps the clearance, and no train in range that does is more even, to
-  the 0.1% that's printed. There's none if, and only if, every train in range is rejected. Then the
-  answer is "No gears make" the turns if nothing is in range, and otherwise "No ratio keeps the
-  clearance".
-- **Your present gears.** Both figures are the lowest evenness of the real gaps, and yours is the
-  one that its ratio has in the list, if it's there. You're told to keep your gears if, and only if,
-  they keep the clearance, are in range, and are no more than 2.0 points below the best choice. So
-  you're never told to change to the ratio that you have. The answer to a search is the same as
-  without `--present`, exit code included, but for those lines after a best choice.
-- **The report.** The verdict's sentence has the right outcome, sweep and distance, and says
-  "exactly" only of an exact repeat. The cells for the evenness, the closest passes, the repeat, the
-  verdict, and a layer's landing and evenness are right. Turns a sweep are rounded to the nearest
-  thousandth, halves up. The exit code that's chosen is 0 if a ratio is accepted, and 1 if none is.
-- Ranking, examining one train and wording their reports always come to an end, and can't crash,
-  memory allowing.
+- **Millimeters.** A distance in millimeters is how far the guide moves while the spool turns
+  through that gap, rounded down. It always fits between the flanges. An accepted ratio's passes
+  keep the clearance all the way around the spool, both out and back, and a rejected ratio's break
+  it somewhere.
+- **The search.** A train is listed, counted or recommended as the best only if it's made of your
+  tooth counts, keeps to `--fixed` and `--stages`, and is in the range of `--turns`. Every such
+  train is counted once, and the number that are accepted is right. A search is found too large if,
+  and only if, it could build a train over the limit.
+- **Ranking.** The list is in the order given above. Every ratio in range is listed once, unless the
+  list is full of better ones. It's shown with its smallest gears, so never with two chosen pairs
+  where one would do. A train is judged by its overall ratio, in the list and with `--gears`.
+- **The best choice.** It keeps the clearance, and no other accepted train in range is more even, to
+  the 0.1% that's printed. There is one whenever a train in range is accepted. Otherwise you're told
+  which it is: that no gears make those turns, or that no ratio keeps the clearance.
+- **Your present gears.** Both figures are the lowest evenness over the chosen sweeps, just as the
+  list would give it. You're told to keep your gears if, and only if, they keep the clearance, are
+  in range, and are no more than 2.0 points below the best choice. You're never told to change to
+  the ratio that you have. `--present` changes nothing else in the answer, or the exit code.
+- **The wording.** The "Accepted:" or "Rejected:" sentence has the right outcome, sweep and
+  distance, and says "exactly" only of an exact repeat. The list's evenness, closest, repeat and
+  verdict columns are right, and so are "lands at" and evenness in the table of gaps. Turns a sweep
+  are rounded to the nearest thousandth, halves up.
+- **Finishing.** Working out the answer always ends, and can't crash unless memory runs out. Its
+  exit code is 0 if a ratio is accepted, and 1 if none is.
 
-Where the proofs stop:
-- They take the reel to be as NOTES.md describes it, and look at the spool's angle in whole teeth.
-  Which gaps say `full width` is only tested.
-- They begin once the options are read. Parsing, the defaults and refusing a command are only
-  tested.
-- The claims and the code share the function that multiplies out a train's overall ratio, so that's
-  only tested. So are giving that ratio to the printed details, reading a printed train back with
-  `--gears`, and how a train and the range are printed.
-- They end at the sentences and cells named above. The other cells, including the text of the gaps
-  and the table of repeats, are only tested. So are the line above the list, the line that names the
-  best choice, which rows and sections are printed, the layout, writing the output and passing on
-  the exit code.
+The proofs are about the reel that NOTES.md describes. They compare only passes that go the same
+way, leave out the line's slant, and turn the spool a whole tooth at a time.
+
+Only tested:
+- **The options:** reading them, their defaults, refusing a wrong command, and handing their values
+  to the proved code.
+- **Multiplying a train's stages into its overall ratio.** Every proof about trains relies on that.
+- **The rest of what's printed.** The proofs cover the figures, but only the wording named above. So
+  tests alone check:
+  - that the printed list and the counts above it are the ones that were worked out;
+  - that the details are those of the train that's named;
+  - the table of repeats, the gaps column (including `full width`), and the other columns;
+  - how a train or a range is written, and that `--gears` reads a printed train back;
+  - which rows and sections appear, and the layout.
+- **Writing the output,** and passing on the exit code.
 
 The tests compare the command's whole output and exit code with those of a model that turns the
 gears a tooth at a time, and moves the guide between the flanges. That mostly covers 40 sweeps, with
