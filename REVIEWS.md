@@ -43,3 +43,49 @@ question.
 5. **With `--clearance 0`, even 1:1 can be kept,** though it lays every pass on the last.
    `--width 22 --line 0.28 --teeth 12-60 --sweeps 60 --clearance 0 --present 1:1` says
    `Keep your gears.`, since every ratio repeats within 60 sweeps and so has 0.0%.
+
+## 2027-01-09, second review, at c0c2a58
+**No bug found.** The code hasn't changed since the review above, so I looked where it didn't.
+
+What I tried, on the built program:
+- **The geometry.** For 1,500 reels I laid the line as a continuous path, cut the spool at many
+  angles, and measured between the strands, out and back. The verdict, the closest passes, the last
+  layer's millimeters and `full width` all agreed.
+- **Large gears over long runs.** For 300 trains with counts or products of up to a million, and up
+  to 5,000 sweeps, every repeat and all 602,145 rows of gaps agreed with a sweep-by-sweep count.
+- **One command against another,** in 150 two-stage searches of 16 to 36 tooth counts. A smaller
+  `--top` gave the start of the full list, and `--turns` gave its part in range. Shuffling and
+  splitting `--teeth` changed nothing. Listed trains had the same evenness with `--gears` and
+  `--present`, and the same verdict with `--gears`.
+- **Output.** It arrived whole through a terminal, a non-blocking pipe, a reader that waited 70 s,
+  and being stopped and resumed. A file cut short by a size limit exits with 3. Ctrl-C ends it at
+  once, and the locale changes nothing.
+- **README's five examples** are right, and so are the times that it gives for 1,000 counts and for
+  two stages. `--top`, `--sweeps` and `--clearance` at their extremes took `--teeth 10-120
+  --stages 2` from 2.5 s to at most 5.5 s (with `--top` up to 100,000). `--teeth 10-200 --stages 2`
+  took 29 s.
+- **About 65 more odd commands,** such as empty values, lists split by spaces, other scripts' digits
+  and numbers that wrap at 64 bits. Each was read sensibly, or refused with exit code 2.
+
+### For the owner to decide
+The five questions above are still open. These three also follow NOTES.md, but could cost a user.
+Each command begins with `--width 22 --line 0.28`.
+
+6. **A stage that speeds the guide up can't be given, and the refusal invites a wrong answer.**
+   `--gears 8:1,14:17` makes 6.588 turns a sweep, but is refused with "The larger of each comes
+   first". A user who obeys that gives `8:1,17:14`, which is another ratio, and is told that it's
+   rejected at sweep 7. The real train is accepted, as `--gears 112:17` shows. `--present` has the
+   same message. The search leaves such stages out too: `--teeth 12-60 --fixed 40:1 --turns 18-20
+   --sweeps 5` says "No gears make 18 to 20 turns a sweep.", though 40:1,23:47 does, and is accepted
+   as `920:47`. Should a stage be allowed either way round if the whole train makes at least one
+   turn? If not, should the message say to multiply the stages out?
+7. **The advice can be to cut four gears where two are almost as good.**
+   `--teeth 12-60 --stages 2 --present 17:14` says `Change to 53:49,59:50.`, which has 38.1%. The
+   single pair 60:47 has 37.5%, but is 513th, so it isn't shown. The ticket says that new gears
+   "aren't worth cutting for a point or two", and `--present 60:47` does say to keep that pair.
+   Should a single pair within 2.0 points be named too?
+8. **With slant, the best choice can overlap where the runner-up wouldn't.**
+   `--teeth 12-60 --stages 2 --sweeps 50` picks 28:25,59:51, at 38.1% and 0.341 mm. On an arbor of
+   10 mm, I work that out as 0.233 mm square to the line, which is less than its thickness. The
+   second, 37:33,53:43, has 37.9% and would keep 0.297 mm. You settled that slant is left out, and
+   README warns of it, but the output doesn't. Should it?
