@@ -790,3 +790,52 @@ test "the last --present counts" with scenarios {
       == advised("55:21", "37.5%", "37.5%", "Keep your gears.")
   })
 }
+
+test "a stage may speed the guide up" with scenarios {
+  stdout = """
+    Spool 22 mm wide, line 0.28 mm thick, clearance 0.28 mm, 4 sweeps
+
+    Gears 8:1,14:17 make 6.588 turns a sweep, or [6; 1, 1, 2, 3].
+    Accepted: the closest passes are 1.163 mm apart.
+
+    Repeats, in fractions of a turn (and along the spool):
+    sweep  turns  misses the start by
+        1      7  7/17 (2.715 mm)
+        2     13  3/17 (1.163 mm)
+        5     33  1/17 (0.387 mm)
+       17    112  nothing: the pattern repeats exactly
+
+    Gaps between passes as the layers build up:
+    sweep  lands at  evenness  gaps
+        1     10/17     70.0%  1 x 7/17 (2.715 mm) + 1 x 10/17 (3.878 mm)
+        2      3/17     42.8%  1 x 3/17 (1.163 mm) + 2 x 7/17 (2.715 mm)
+        3     13/17     42.8%  2 x 3/17 (1.163 mm) + 1 x 4/17 (1.551 mm) + 1 x 7/17 (2.715 mm)
+        4      6/17     75.0%  3 x 3/17 (1.163 mm) + 2 x 4/17 (1.551 mm)
+
+    """
+
+  with_tool(() => {
+    expect run_22("--gears 8:1,14:17 --sweeps 4") == CommandResult { stdout }
+  })
+}
+
+test "the present gears may have a stage that speeds the guide up" with scenarios {
+  with_tool(() => {
+    expect added_by("8:1,14:17", small_search)
+      == added_by("112:17", small_search).replace("112:17", "8:1,14:17")
+  })
+}
+
+fn too_few_turns(option: Str) -> CommandResult {
+  refusal("{option}: makes less than one turn a sweep")
+}
+
+test "gears that make less than one turn are refused as that" with scenarios {
+  // The last is also over the limit.
+  train = each("21:55", "2:1,14:29", "1:1000000,1:1000000,1:1000000", "1001:1001,1000:1001")
+  with_tool(() => {
+    expect run_22("--gears {train}") == too_few_turns("--gears")
+    expect run_22("--teeth 12-60 --present {train}") == too_few_turns("--present")
+    expect run_22("--teeth 12-60 --fixed 1:8") == too_few_turns("--fixed")
+  })
+}
