@@ -2,7 +2,7 @@
 import server/scenarios { CommandResult, run_command }
 import ./gears { Teeth }
 import ./lay { Millimeters }
-import ./model { FewSweeps, FewTeeth, Request, SmallGear, SmallTop, TinyGear, gears_of }
+import ./model { FewSweeps, FewTeeth, Request, SmallGear, SmallTop, TinyGear, stage_of }
 import ./model_report
 
 fn with_tool(scene: fn()) { scenarios.run(main, autostart: false, scene) }
@@ -203,7 +203,7 @@ fn Asked.options(self) -> Text {
   text
 }
 
-fn expect_report_of_train(asked: Asked, stages: [Gears]) {
+fn expect_report_of_train(asked: Asked, stages: [model.Stage]) {
   expect run_command("{asked.options()} --gears {model.name(stages)}") == CommandResult {
     exit_code: if model.first_clash(asked.design(), model.overall(stages)) is none { 0 } else { 1 },
     stdout: model_report.of_train(asked.design(), stages),
@@ -239,17 +239,29 @@ fn expect_report(asked: Asked, options: Str, request: Request, top: SmallTop?) {
 
 test "a pair's whole report is the model's" (asked: Asked, one: FewTeeth, other: FewTeeth)
     with scenarios {
-  with_tool(() => expect_report_of_train(asked, [gears_of(one, other)]))
+  with_tool(() => expect_report_of_train(asked, [stage_of(one, other)]))
 }
 
-test "a train's whole report is the model's" (
+fn too_few_turns(option: Str) -> CommandResult {
+  refusal("{option}: makes less than one turn a sweep")
+}
+
+// Stages that make less than one turn have to be refused. They're then turned around, so that every
+// draw gives a train to go on with.
+fn usable(stages: [model.Stage]) -> List<model.Stage> {
+  if model.makes_a_turn(stages) { return copy stages }
+  expect run("--gears {model.name(stages)}") == too_few_turns("--gears")
+  expect run("--teeth 21,55 --present {model.name(stages)}") == too_few_turns("--present")
+  stages.map(stage => model.Stage { guide: stage.spool, spool: stage.guide })
+}
+
+test "a train's whole report is the model's, whichever way round its stages are" (
   asked: Asked,
   counts: [(TinyGear, TinyGear); 3],
   has_three: Bool,
 ) with scenarios {
-  stages =
-    counts.first_items(if has_three { 3 } else { 2 }).map(((one, other)) => gears_of(one, other))
-  with_tool(() => expect_report_of_train(asked, stages))
+  stages = model.stages_of(counts.first_items(if has_three { 3 } else { 2 }))
+  with_tool(() => expect_report_of_train(asked, usable(stages)))
 }
 
 test "a ranking's whole report is the model's" (
@@ -290,7 +302,7 @@ test "ten ratios are listed unless --top is given, with the rejected ones last" 
 
 test "a long table of repeats is the model's" with scenarios {
   asked = Asked { line: 25, spare: 2200, clearance: none, sweeps: 40 }
-  with_tool(() => expect_report_of_train(asked, [Gears { guide: 1597, spool: 610 }]))
+  with_tool(() => expect_report_of_train(asked, [model.Stage { guide: 1597, spool: 610 }]))
 }
 
 test "large counts of pairs have commas" with scenarios {
@@ -396,7 +408,7 @@ test "the report of a range is the model's" (
   top: SmallTop?,
 ) with scenarios {
   counts = Set.of(given.map(count => Teeth(count))).keys()
-  request = Request { counts, fixed: worm.map(((one, other)) => gears_of(one, other)) }
+  request = Request { counts, fixed: worm.map(((one, other)) => stage_of(one, other)) }
   with_tool(() => expect_report_of_request(asked, narrowed(request, ends), top))
 }
 
@@ -575,7 +587,7 @@ test "the report of two stages is the model's" (
   top: SmallTop?,
 ) with scenarios {
   counts = Set.of(given.map(count => Teeth(count))).keys()
-  whole = Request { counts, stages: 2, fixed: worm.map(((one, other)) => gears_of(one, other)) }
+  whole = Request { counts, stages: 2, fixed: worm.map(((one, other)) => stage_of(one, other)) }
   request = if ends is some(both) { narrowed(whole, both) } else { whole }
   with_tool(() => expect_report_of_request(asked, request, top))
 }
@@ -710,7 +722,7 @@ test "the report with a present pair is the model's" (
   top: SmallTop?,
 ) with scenarios {
   counts = Set.of(given.map(count => Teeth(count))).keys()
-  request = Request { counts, present: [gears_of(one, other)] }
+  request = Request { counts, present: [stage_of(one, other)] }
   with_tool(() => expect_report_of_request(asked, request, top))
 }
 
@@ -726,11 +738,13 @@ test "the report with a present train and a range is the model's" (
 ) with scenarios {
   request = Request {
     counts: Set.of(given.map(count => Teeth(count))).keys(),
-    fixed: worm.map(((one, other)) => gears_of(one, other)),
-    present: pairs.first_items(stages).map(((one, other)) => gears_of(one, other)),
+    fixed: worm.map(((one, other)) => stage_of(one, other)),
   }
 
-  with_tool(() => expect_report_of_request(asked, narrowed(request, ends), none))
+  with_tool(() => {
+    present = usable(model.stages_of(pairs.first_items(stages)))
+    expect_report_of_request(asked, Request { ..narrowed(request, ends), present }, none)
+  })
 }
 
 test "the present stages are printed in the order given" with scenarios {
@@ -824,10 +838,6 @@ test "the present gears may have a stage that speeds the guide up" with scenario
     expect added_by("8:1,14:17", small_search)
       == added_by("112:17", small_search).replace("112:17", "8:1,14:17")
   })
-}
-
-fn too_few_turns(option: Str) -> CommandResult {
-  refusal("{option}: makes less than one turn a sweep")
 }
 
 test "gears that make less than one turn are refused as that" with scenarios {

@@ -13,14 +13,36 @@ pub fn gears_of(one: FewTeeth, other: FewTeeth) -> Gears {
   Gears { guide: max(one, other), spool: min(one, other) }
 }
 
-// A train is judged as the one pair whose counts are the products.
-pub fn overall(stages: [Gears]) -> Gears {
+// Either count may be the larger.
+pub data Stage { guide: Teeth, spool: Teeth }
+
+pub fn stages_of(counts: [(TinyGear, TinyGear)]) -> List<Stage> {
+  counts.map(((guide, spool)) => Stage { guide, spool })
+}
+
+// A stage that makes at least one turn by itself.
+pub fn stage_of(one: FewTeeth, other: FewTeeth) -> Stage {
+  Stage { guide: max(one, other), spool: min(one, other) }
+}
+
+fn products(stages: [Stage]) -> (Int, Int) {
   var guide = 1, spool = 1
   for stage in stages { (guide, spool) = (guide * stage.guide, spool * stage.spool) }
+  (guide, spool)
+}
+
+pub fn makes_a_turn(stages: [Stage]) -> Bool {
+  (guide, spool) = products(stages)
+  guide >= spool
+}
+
+// A train is judged as the one pair whose counts are the products.
+pub fn overall(stages: [Stage]) -> Gears {
+  (guide, spool) = products(stages)
   Gears { guide, spool }
 }
 
-pub fn name(stages: [Gears]) -> Text {
+pub fn name(stages: [Stage]) -> Text {
   stages.map(stage => "{stage.guide}:{stage.spool}").join(",")
 }
 
@@ -126,21 +148,21 @@ pub fn first_clash(design: Design, gears: Gears) -> Int? {
 pub data Request {
   counts: List<Teeth>,
   stages: Int = 1,
-  fixed: Gears? = none,
+  fixed: Stage? = none,
   turns: (Int, Int)? = none,
-  present: List<Gears>? = none,
+  present: List<Stage>? = none,
 }
 
 // The stages of every train that's in range.
-pub fn trains(request: Request) -> List<List<Gears>> {
-  var pairs = List<Gears>()
+pub fn trains(request: Request) -> List<List<Stage>> {
+  var pairs = List<Stage>()
   for guide in request.counts.sorted() {
     for spool in request.counts.sorted().filter(spool => spool <= guide) {
-      pairs.push(Gears { guide, spool })
+      pairs.push(Stage { guide, spool })
     }
   }
 
-  var found = List<List<Gears>>()
+  var found = List<List<Stage>>()
   for at, pair in pairs {
     found.push([pair])
     if request.stages == 2 {
@@ -161,15 +183,15 @@ pub fn is_in_range(request: Request, gears: Gears) -> Bool {
 }
 
 // Fewest stages, then fewest teeth in all, then the smallest counts from left to right.
-fn preference(stages: [Gears]) -> (Int, Int, List<Int>) {
+fn preference(stages: [Stage]) -> (Int, Int, List<Int>) {
   var counts = List<Int>()
   for stage in stages { counts.append([stage.guide, stage.spool]) }
   (stages.size, counts.sum(), counts)
 }
 
 // Ranks as README.md says, with every ratio in memory at once.
-pub fn ranking(design: Design, request: Request) -> List<List<Gears>> {
-  var ratios = Set<(Int, Int)>(), shown = List<List<Gears>>()
+pub fn ranking(design: Design, request: Request) -> List<List<Stage>> {
+  var ratios = Set<(Int, Int)>(), shown = List<List<Stage>>()
   for stages in trains(request).sorted_by(preference) {
     gears = overall(stages)
     common = gears.guide.gcd(gears.spool)

@@ -2,9 +2,9 @@
 import unicode
 import ./gears { Gears }
 import ./lay { Design }
-import ./model { Request }
+import ./model { Request, Stage }
 
-pub fn of_train(design: Design, stages: [Gears]) -> Text {
+pub fn of_train(design: Design, stages: [Stage]) -> Text {
   heading(design) + details(design, stages)
 }
 
@@ -52,7 +52,7 @@ pub fn of_request(design: Design, request: Request, top: Int) -> Text {
     + "\n{ending}"
 }
 
-fn comparison(design: Design, request: Request, best: [Gears]) -> Text {
+fn comparison(design: Design, request: Request, best: [Stage]) -> Text {
   present = request.present else return ""
   gears = model.overall(present)
   mine = model.worst_evenness(gears, design.sweeps)
@@ -76,7 +76,7 @@ fn heading(design: Design) -> Text {
     + "{design.sweeps} {if design.sweeps == 1 { "sweep" } else { "sweeps" }}\n\n"
 }
 
-fn details(design: Design, stages: [Gears]) -> Text {
+fn details(design: Design, stages: [Stage]) -> Text {
   gears = model.overall(stages)
   "Gears {model.name(stages)} make {turns(gears)} turns a sweep, or {expansion(gears)}.\n"
     + "{verdict(design, gears)}\n\n{repeats(design, gears)}\n{layers(design, gears)}"
