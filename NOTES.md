@@ -18,8 +18,8 @@
 7. If the gears can make an accepted ratio within the range of `--turns`, the best one is
    recommended as the best choice. No ratio in range is left off the list in favor of a worse one.
 8. Nothing outside the range of `--turns` is listed, counted or recommended.
-9. A train's verdict, repeats and gaps are those of its overall ratio, and the same when it's given
-   to `--gears`.
+9. A train's verdict, repeats and gaps are those of its overall ratio, whichever way round its stages
+   are, and the same when it's given to `--gears`.
 10. Every listed train is made of the designer's gears, and never has two chosen pairs where one
     would do.
 11. The evenness shown for the gears of `--present` is the one that their ratio would have in the
@@ -46,8 +46,10 @@ Clearance:
 Gears:
 - A train has one to three stages, and is judged as the one pair whose counts are the products,
   unreduced. Wherever gears are named, the stages are printed.
-- In every stage the guide's count is at least the spool's, so ratios below one turn a sweep are
-  never tried.
+- A stage of `--gears` or `--present` may have either count first. A whole train below one turn a
+  sweep is refused as "less than one turn", even if it's also too large, and so is a `--fixed` stage.
+  No message suggests swapping counts.
+- The search only tries pairs whose guide count is at least the spool's.
 - A tooth count is a size and not a single gear, so a train can use it any number of times. Giving
   it twice changes nothing.
 - Two chosen pairs in either order are one train, printed with the smaller guide count first, or if

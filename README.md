@@ -78,7 +78,7 @@ To see one pair or train in the same detail, even one that's rejected:
 | `--width MM` | The spool's width between its flanges |
 | `--line MM` | The line's thickness |
 | `--teeth LIST` | The available tooth counts, such as `12-20,34,55`. If it's given again, the lists are added together |
-| `--gears TRAIN` | One train, in place of `--teeth`: one to three stages joined by commas. Each is GUIDE:SPOOL, with the larger gear first |
+| `--gears TRAIN` | One train, in place of `--teeth`: one to three stages joined by commas. Each is GUIDE:SPOOL, and either count may be the larger, as in `8:1,14:17` |
 | `--stages N` | With 2, every two pairs from `--teeth` are tried, as well as every single pair. By default, 1 |
 | `--fixed GUIDE:SPOOL` | A stage that the reel already has, such as a worm of `8:1`. It comes first in every train, and needn't be in `--teeth` |
 | `--turns LOW-HIGH` | Keeps only the trains that make this many turns a sweep, with any fixed stage. Both ends count |
@@ -87,7 +87,8 @@ To see one pair or train in the same detail, even one that's rejected:
 | `--sweeps N` | How many sweeps have to keep the clearance. By default, 10 |
 | `--top N` | How many ratios to list. By default, 10 |
 
-`--stages`, `--fixed`, `--turns` and `--present` can't be given with `--gears`.
+`--stages`, `--fixed`, `--turns` and `--present` can't be given with `--gears`. A whole train has to
+make at least one turn a sweep, and so does the stage of `--fixed`.
 
 Lengths and turns have up to three decimal places. They go up to a million, as do tooth counts,
 sweeps and the product of a train's guide counts, which keeps the arithmetic exact. A search that

@@ -9,7 +9,11 @@ pub const max_count = 1_000_000
 pub type Teeth = Int where 1 <= it <= max_count
 pub type Sweeps = Int where 1 <= it <= max_count, "has to be from 1 to 1000000"
 
-// The spool turns guide / spool times while the guide sweeps there and back once.
+// Two gears of a train. If the guide's is the smaller, the stage speeds the guide up.
+pub data Stage { guide: Teeth, spool: Teeth }
+
+// The one pair that a whole train is judged as. The spool turns guide / spool times while the guide
+// sweeps there and back once.
 pub data Gears { guide: Teeth, spool: Teeth } where guide >= spool
 
 // Where the line is after this many sweeps. That's where the pass with this number begins.
@@ -43,19 +47,18 @@ pub proof fn quotients_agree(top: Int, bottom: Int, other_top: Int, other_bottom
   prove rest * bottom == top % bottom * other_bottom
 }
 
-pub Gears is Shown {
+pub Stage is Shown {
   fn text(self) -> Text { "{@guide}:{@spool}" }
 }
 
-pub Gears is FromText {
-  misfit = "has to be two tooth counts from 1 to 1000000, the larger first, as in 55:21"
+pub Stage is FromText {
+  misfit = "has to be two tooth counts from 1 to 1000000, as in 55:21"
 
-  fn read(text: Str) -> Gears? {
+  fn read(text: Str) -> Stage? {
     (before, after) = text.cut(':')
     guide = try read_teeth(before)
     spool = try read_teeth(try after)
-    if guide < spool { return none }
-    Gears { guide, spool }
+    Stage { guide, spool }
   }
 }
 

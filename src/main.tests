@@ -16,6 +16,21 @@ fn refusal(message: Str) -> CommandResult {
   CommandResult { exit_code: 2, stderr: "linelay: {message} (see --help)\n" }
 }
 
+fn malformed_train(option: Str) -> CommandResult {
+  refusal(
+    "{option} has to be one to three pairs of tooth counts from 1 to 1000000, "
+      + "as in 55:21 or 51:12,59:13"
+  )
+}
+
+fn oversized_train(option: Str) -> CommandResult {
+  refusal("{option}: has guide counts that multiply to more than 1000000")
+}
+
+fn too_few_turns(option: Str) -> CommandResult {
+  refusal("{option}: makes less than one turn a sweep")
+}
+
 test "an accepted pair" with scenarios {
   stdout = """
     Spool 22.25 mm wide, line 0.25 mm thick, clearance 0.25 mm, 3 sweeps
@@ -87,11 +102,8 @@ test "a number that's out of range is refused" with scenarios {
       == refusal("--clearance: has to be from 0 to 1000000 mm")
     expect run("--gears 55:21 --sweeps {each(0, 1_000_001)}")
       == refusal("--sweeps: has to be from 1 to 1000000")
-    expect run("--gears {each("21:55", "55:21,", "2:1,2:1,2:1,2:1", "1001:1000,1000:999")}")
-      == refusal(
-        "--gears has to be one to three pairs of tooth counts, as in 55:21 or 51:12,59:13. "
-          + "The larger of each comes first, and those can't multiply to more than 1000000"
-      )
+    expect run("--gears {each("55:21,", "2:1,2:1,2:1,2:1")}") == malformed_train("--gears")
+    expect run("--gears 1001:1000,1000:999") == oversized_train("--gears")
   })
 }
 
@@ -240,10 +252,6 @@ fn expect_report(asked: Asked, options: Str, request: Request, top: SmallTop?) {
 test "a pair's whole report is the model's" (asked: Asked, one: FewTeeth, other: FewTeeth)
     with scenarios {
   with_tool(() => expect_report_of_train(asked, [stage_of(one, other)]))
-}
-
-fn too_few_turns(option: Str) -> CommandResult {
-  refusal("{option}: makes less than one turn a sweep")
 }
 
 // Stages that make less than one turn have to be refused. They're then turned around, so that every
@@ -484,10 +492,8 @@ test "a fixed stage is never tried by itself" with scenarios {
 
 test "a malformed --fixed is refused" with scenarios {
   with_tool(() => {
-    expect run("--teeth 21,55 --fixed {each("8", "1:8", "8:0", "8:1,2:1", "1000001:1")}")
-      == refusal(
-        "--fixed has to be two tooth counts from 1 to 1000000, the larger first, as in 55:21"
-      )
+    expect run("--teeth 21,55 --fixed {each("8", "8:0", "8:1,2:1", "1000001:1")}")
+      == refusal("--fixed has to be two tooth counts from 1 to 1000000, as in 55:21")
   })
 }
 
@@ -781,12 +787,10 @@ test "--present adds nothing if there's no best choice" with scenarios {
 }
 
 test "a malformed or oversized --present is refused" with scenarios {
-  present = each("21:55", "55", "55:0", "55:21,", "2:1,2:1,2:1,2:1", "1001:1000,1000:999")
+  present = each("55", "55:0", "55:21,", "2:1,2:1,2:1,2:1")
   with_tool(() => {
-    expect run("--teeth 21,55 --present {present}") == refusal(
-      "--present has to be one to three pairs of tooth counts, as in 55:21 or 51:12,59:13. "
-        + "The larger of each comes first, and those can't multiply to more than 1000000"
-    )
+    expect run("--teeth 21,55 --present {present}") == malformed_train("--present")
+    expect run("--teeth 21,55 --present 1001:1000,1000:999") == oversized_train("--present")
   })
 }
 

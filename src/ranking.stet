@@ -3,7 +3,7 @@ part proofs/same_ratio, proofs/shortlist
 
 import ./fraction { Approach, is_first_return }
 import ./gaps { Percent }
-import ./gears { Gears, Sweeps, distance, max_count, position, position_scales, same_ratio }
+import ./gears { Gears, Stage, Sweeps, distance, max_count, position, position_scales, same_ratio }
 import ./lay { Design, clash, is_first_clash, keeps_clear }
 import ./search { Search, is_among, times_in }
 import ./train { Bulk, Train, is_simpler, simpler_has_less_bulk }
@@ -142,7 +142,7 @@ pub fn rank(design: Design, search: Search, top: Top) -> Ranking {
 
       prove not counts[..spool_at].has(spool)
       if spool > guide { continue }
-      trains = search.trains_from(Gears { guide, spool })
+      trains = search.trains_from(Stage { guide, spool })
       tally.add_all(trains)
       spec tried = tried + trains
     }

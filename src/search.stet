@@ -1,21 +1,23 @@
 // Which gear trains the designer wants tried.
-import ./gears { Gears, Teeth, max_count }
+import ./gears { Stage, Teeth, max_count }
 import ./tooth_counts { ToothCounts }
-import ./train { Train }
+import ./train { Gearing, Train }
 import ./turns { TurnsRange }
 
 // The most pairs that are chosen for one train.
 pub type Stages = Int where 1 <= it <= 2, "has to be 1 or 2"
 
+pub type FixedStage = Stage where it.guide >= it.spool, "makes less than one turn a sweep"
+
 pub data Search {
   teeth: ToothCounts,
   stages: Stages = 1,
-  fixed: Gears? = none,
+  fixed: FixedStage? = none,
   turns: TurnsRange? = none,
 } where stays_in_limit(teeth, stages, fixed)
 
 // Whether the guide counts of every train that could be built multiply to no more than the limit.
-pub fn stays_in_limit(teeth: ToothCounts, stages: Stages, fixed: Gears?) -> Bool {
+pub fn stays_in_limit(teeth: ToothCounts, stages: Stages, fixed: FixedStage?) -> Bool {
   claim result == every one in teeth.counts {
     spec so_far = (fixed?.guide else 1) * one
     so_far <= max_count
@@ -27,8 +29,8 @@ pub fn stays_in_limit(teeth: ToothCounts, stages: Stages, fixed: Gears?) -> Bool
   })
 }
 
-spec fn Search.can_make(self, pair: Gears) -> Bool {
-  @teeth.counts.has(pair.guide) and @teeth.counts.has(pair.spool)
+spec fn Search.can_make(self, pair: Stage) -> Bool {
+  @teeth.counts.has(pair.guide) and @teeth.counts.has(pair.spool) and pair.guide >= pair.spool
 }
 
 // Whether the train is made of the designer's gears, and makes turns that are in range. Two pairs
@@ -55,12 +57,12 @@ pub spec fn times_in(trains: [Train], train: Train) -> Int {
 }
 
 // Whether the pair has one of these guides, or else the next guide and one of these spools.
-pub spec fn is_among(pair: Gears, guides: [Teeth], next_guide: Teeth, spools: [Teeth]) -> Bool {
+pub spec fn is_among(pair: Stage, guides: [Teeth], next_guide: Teeth, spools: [Teeth]) -> Bool {
   guides.has(pair.guide) or (pair.guide == next_guide and spools.has(pair.spool))
 }
 
 // The allowed trains that have this as their first chosen pair.
-pub fn Search.trains_from(self, first: Gears) -> List<Train> {
+pub fn Search.trains_from(self, first: Stage) -> List<Train> {
   proved require @can_make(first)
   claim every train: Train {
     times_in(result, train) == Int(@allows(train) and train.first == first)
@@ -70,7 +72,7 @@ pub fn Search.trains_from(self, first: Gears) -> List<Train> {
   claim never panics
 
   var trains = List<Train>()
-  alone = Train { fixed: @fixed, first }
+  alone = Gearing { fixed: @fixed, first }
   if @is_in_range(alone) { trains.push(alone) }
   if @stages == 1 { return trains }
 
@@ -102,7 +104,7 @@ pub fn Search.trains_from(self, first: Gears) -> List<Train> {
 
       prove not counts[..spool_at].has(spool)
       if spool > guide or (guide == first.guide and spool < first.spool) { continue }
-      train = Train { fixed: @fixed, first, second: Gears { guide, spool } }
+      train = Gearing { fixed: @fixed, first, second: Stage { guide, spool } }
       if @is_in_range(train) { trains.push(train) }
     }
   }

@@ -1,28 +1,31 @@
 // One to three pairs of gears in a row, which lay line as a single pair would.
-import ./gears { Gears, max_count }
+import ./gears { Gears, Stage, max_count }
 
 // The stages, in order. A search chooses `first` and `second`, after any that the reel already has.
-pub data Train { fixed: Gears? = none, first: Gears, second: Gears? = none }
-  where guide_product(fixed, first, second) <= max_count
+pub data Gearing { fixed: Stage? = none, first: Stage, second: Stage? = none }
 
-fn guide_product(fixed: Gears?, first: Gears, second: Gears?) -> Int {
-  (fixed?.guide else 1) * first.guide * (second?.guide else 1)
+// Gearing that can be judged. The rules are about the whole, so a stage can be either way round.
+pub type Train = Gearing
+  where it.guide_product() >= it.spool_product(), "makes less than one turn a sweep",
+    it.guide_product() <= max_count, "has guide counts that multiply to more than 1000000"
+
+fn Gearing.guide_product(self) -> Int {
+  (@fixed?.guide else 1) * @first.guide * (@second?.guide else 1)
+}
+
+fn Gearing.spool_product(self) -> Int {
+  (@fixed?.spool else 1) * @first.spool * (@second?.spool else 1)
 }
 
 // The one pair that the train is judged as. It isn't reduced, so gaps are counted in its teeth.
-pub fn Train.overall(self) -> Gears {
-  Gears {
-    guide: guide_product(@fixed, @first, @second),
-    spool: (@fixed?.spool else 1) * @first.spool * (@second?.spool else 1),
-  }
-}
+pub fn Train.overall(self) -> Gears { Gears { guide: @guide_product(), spool: @spool_product() } }
 
 // The tooth counts, as they're read from left to right.
 spec fn Train.counts(self) -> [Int] {
   pair_counts(@fixed) + pair_counts(@first) + pair_counts(@second)
 }
 
-spec fn pair_counts(stage: Gears?) -> [Int] {
+spec fn pair_counts(stage: Stage?) -> [Int] {
   pair = stage else return []
   [Int(pair.guide), Int(pair.spool)]
 }
@@ -57,7 +60,7 @@ pub fn Train.bulk(self) -> Bulk {
   )
 }
 
-pub Train is Shown {
+pub Gearing is Shown {
   fn text(self) -> Text {
     var text = if @fixed is some(fixed) { "{fixed},{@first}" } else { "{@first}" }
     if @second is some(second) { text.add(",{second}") }
@@ -65,23 +68,18 @@ pub Train is Shown {
   }
 }
 
-pub Train is FromText {
-  misfit = "has to be one to three pairs of tooth counts, as in 55:21 or 51:12,59:13. "
-    + "The larger of each comes first, and those can't multiply to more than 1000000"
+pub Gearing is FromText {
+  misfit =
+    "has to be one to three pairs of tooth counts from 1 to 1000000, as in 55:21 or 51:12,59:13"
 
-  fn read(text: Str) -> Train? {
-    var stages = List<Gears>()
-    for stage in text.split(',') { stages.push(try Gears.read(stage)) }
+  fn read(text: Str) -> Gearing? {
+    var stages = List<Stage>()
+    for stage in text.split(',') { stages.push(try Stage.read(stage)) }
     match stages {
-      [first] => checked(none, first, none)
-      [first, second] => checked(none, first, second)
-      [fixed, first, second] => checked(fixed, first, second)
+      [first] => Gearing { first }
+      [first, second] => Gearing { first, second }
+      [fixed, first, second] => Gearing { fixed, first, second }
       else => none
     }
   }
-}
-
-fn checked(fixed: Gears?, first: Gears, second: Gears?) -> Train? {
-  if guide_product(fixed, first, second) > max_count { return none }
-  Train { fixed, first, second }
 }

@@ -1,4 +1,7 @@
-fn overall(text: Str) -> Text? { Train.read(text).map(train => "{train.overall()}") }
+fn overall(text: Str) -> Text? {
+  gears = (try Train.of(try Gearing.read(text))).overall()
+  "{gears.guide}:{gears.spool}"
+}
 
 expect overall("55:21") == "55:21"
 expect overall("51:12,59:13") == "3009:156"
@@ -7,8 +10,11 @@ expect overall("100:100,100:100,100:100") == "1000000:1000000"
 
 expect overall(each("", ",", "5:3,", ",5:3", "5:3,,5:3", "5:3,5", "2:1,2:1,2:1,2:1")) is none
 
-// Each stage needs its larger gear first, even if the others would make up for it.
-expect overall(each("3:5,60:2", "60:2,3:5", "60:2,60:2,3:5")) is none
+// The other stages can make up for one that speeds the guide up, as far as exactly one turn.
+expect overall(each("3:5,60:2", "60:2,3:5")) == "180:10"
+expect overall("60:2,60:2,3:5") == "10800:20"
+expect overall("1:1000000,1000000:1") == "1000000:1000000"
+expect overall(each("3:5", "2:1,14:29", "1:1000000,999999:1")) is none
 
 // 101 * 9901 is 1000001.
 expect overall(each("101:1,9901:1", "101:101,100:100,100:100", "1000000:1,1000000:1,1000000:1"))
@@ -16,12 +22,13 @@ expect overall(each("101:1,9901:1", "101:101,100:100,100:100", "1000000:1,100000
 
 test "the stages are printed in the order given" {
   text = each("55:21", "59:13,51:12", "51:12,59:13", "20:12,7:2,20:10")
-  expect Train.read(text).map(train => "{train}") == text
+  expect Gearing.read(text).map(train => "{train}") == text
 }
 
 test "a train reads back with the same stages and ratio" (train: Train) {
-  again = Train.read("{train}") else panic("a printed train can be read")
+  gearing = Gearing.read("{train}") else panic("a printed train can be read")
+  again = Train.of(gearing) else panic("it keeps to the limits")
   expect "{again}" == "{train}" and again.overall() == train.overall()
 }
 
-test "no text makes the reader panic" (text: Str) { _ = Train.read(text) }
+test "no text makes the reader panic" (text: Str) { _ = Gearing.read(text) }
