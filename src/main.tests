@@ -853,3 +853,39 @@ test "gears that make less than one turn are refused as that" with scenarios {
     expect run_22("--teeth 12-60 --fixed 1:8") == too_few_turns("--fixed")
   })
 }
+
+test "after a fixed stage, a pair may speed the guide up" with scenarios {
+  stdout = """
+    Spool 22 mm wide, line 0.28 mm thick, clearance 0.28 mm, 5 sweeps
+
+    Accepted 9 of 87 gear trains with 18 to 20 turns a sweep. Each ratio is listed once, with its smallest gears:
+    rank       gears   turns  evenness   closest  repeat  verdict   continued fraction
+       1  40:1,16:35  18.286     40.0%  0.339 mm       7  accepted  [18; 3, 2]
+       2  40:1,27:56  19.286     40.0%  0.321 mm       7  accepted  [19; 3, 2]
+       3  40:1,23:47  19.574     35.0%  0.283 mm      47  accepted  [19; 1, 1, 2, 1, 6]
+
+    The best choice is 40:1,16:35.
+    Gears 40:1,16:35 make 18.286 turns a sweep, or [18; 3, 2].
+    Accepted: the closest passes are 0.339 mm apart.
+
+    Repeats, in fractions of a turn (and along the spool):
+    sweep  turns  misses the start by
+        1     18  10/35 (0.678 mm)
+        3     55  5/35 (0.339 mm)
+        7    128  nothing: the pattern repeats exactly
+
+    Gaps between passes as the layers build up:
+    sweep  lands at  evenness  gaps
+        1     10/35     40.0%  1 x 10/35 (0.678 mm) + 1 x 25/35 (1.696 mm)
+        2     20/35     66.6%  2 x 10/35 (0.678 mm) + 1 x 15/35 (1.018 mm)
+        3     30/35     50.0%  1 x 5/35 (0.339 mm) + 3 x 10/35 (0.678 mm)
+        4      5/35     50.0%  3 x 5/35 (0.339 mm) + 2 x 10/35 (0.678 mm)
+        5     15/35     50.0%  5 x 5/35 (0.339 mm) + 1 x 10/35 (0.678 mm)
+
+    """
+
+  with_tool(() => {
+    expect run_22("--teeth 12-60 --fixed 40:1 --turns 18-20 --sweeps 5 --top 3")
+      == CommandResult { stdout }
+  })
+}
