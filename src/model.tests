@@ -153,12 +153,12 @@ pub data Request {
   present: List<Stage>? = none,
 }
 
-// The stages of every train that's in range.
+// The stages of every train that makes at least one turn, and is in range.
 pub fn trains(request: Request) -> List<List<Stage>> {
   var pairs = List<Stage>()
   for guide in request.counts.sorted() {
-    for spool in request.counts.sorted().filter(spool => spool <= guide) {
-      pairs.push(Stage { guide, spool })
+    for spool in request.counts.sorted() {
+      if request.fixed is not none or spool <= guide { pairs.push(Stage { guide, spool }) }
     }
   }
 
@@ -174,7 +174,7 @@ pub fn trains(request: Request) -> List<List<Stage>> {
     for edit stages in found { stages.insert(0, fixed) }
   }
 
-  found.filter(stages => is_in_range(request, overall(stages)))
+  found.filter(stages => makes_a_turn(stages) and is_in_range(request, overall(stages)))
 }
 
 pub fn is_in_range(request: Request, gears: Gears) -> Bool {

@@ -47,6 +47,30 @@ pub spec fn Search.allows(self, train: Train) -> Bool {
     }
 }
 
+// With a fixed stage, any one or two pairs of the designer's gears are allowed, if they make at
+// least one turn and are in range. This goes by the tooth counts alone, so no type can hide a train
+// from it.
+pub proof fn no_train_is_missed(search: Search, fixed: Stage, one: Stage, other: Stage?) {
+  spec counts = search.teeth.counts
+  spec guide = fixed.guide * one.guide * (other?.guide else 1)
+  spec spool = fixed.spool * one.spool * (other?.spool else 1)
+
+  require search.fixed is some(given) and given == fixed
+  require counts.has(one.guide), counts.has(one.spool)
+  require if other is some(pair) {
+    search.stages == 2 and counts.has(pair.guide) and counts.has(pair.spool)
+  }
+
+  require guide >= spool
+  require if search.turns is some(turns) {
+    turns.low.units * spool <= 1000 * guide <= turns.high.units * spool
+  }
+
+  claim any train: Train {
+    search.allows(train) and train.overall().guide == guide and train.overall().spool == spool
+  }
+}
+
 // Whether each train that's allowed is in the list once, and no other is.
 pub spec fn Search.is_listed_by(self, trains: [Train]) -> Bool {
   every train: Train { times_in(trains, train) == Int(@allows(train)) }
