@@ -17,6 +17,8 @@
 6. A rejected ratio is never recommended, or ranked above an accepted one.
 7. If the gears can make an accepted ratio within the range of `--turns`, the best one is
    recommended as the best choice. No ratio in range is left off the list in favor of a worse one.
+   With `--fixed`, no train that's in range and makes at least one turn is missed. Without it, this
+   covers only pairs with the larger count first.
 8. Nothing outside the range of `--turns` is listed, counted or recommended.
 9. A train's verdict, repeats and gaps are those of its overall ratio, whichever way round its stages
    are, and the same when it's given to `--gears`.
@@ -49,7 +51,8 @@ Gears:
 - A stage of `--gears` or `--present` may have either count first. A whole train below one turn a
   sweep is refused as "less than one turn", even if it's also too large, and so is a `--fixed` stage.
   No message suggests swapping counts.
-- The search only tries pairs whose guide count is at least the spool's.
+- With `--fixed`, each chosen pair is tried both ways round, and only the whole train has to make at
+  least one turn. A pair and its reverse are counted as two.
 - A tooth count is a size and not a single gear, so a train can use it any number of times. Giving
   it twice changes nothing.
 - Two chosen pairs in either order are one train, printed with the smaller guide count first, or if

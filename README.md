@@ -55,6 +55,10 @@ stages:
     The best choice is 51:12,59:13.
     ...
 
+With `--fixed`, each pair is tried both ways round, so a 40:1 worm can be followed by 16:35, which
+speeds the guide up. **Without `--fixed`, the search only tries pairs with the larger count first.**
+That leaves out some trains of two stages, such as 12:20,60:20. Give `--fixed 1:1` to try those too.
+
 To see whether new gears are worth cutting, give the ones that the reel has now:
 
     $ tmp/main --width 22.25 --line 0.25 --teeth 24-31 --sweeps 3 --present 41:32

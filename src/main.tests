@@ -553,7 +553,7 @@ test "two pairs follow a fixed stage only where one won't do" with scenarios {
   stdout = """
     Spool 22 mm wide, line 0.28 mm thick, clearance 0.28 mm, 2 sweeps
 
-    Accepted 14 of 30 gear trains with 7 to 14 turns a sweep. Each ratio is listed once, with its smallest gears:
+    Accepted 14 of 32 gear trains with 7 to 14 turns a sweep. Each ratio is listed once, with its smallest gears:
     rank            gears   turns  evenness   closest  repeat  verdict              continued fraction
        1        7:2,24:10   8.400     50.0%  1.034 mm       5  accepted             [8; 2, 2]
        2  7:2,20:10,20:12  11.667     50.0%  1.241 mm       3  accepted             [11; 1, 2]
@@ -596,6 +596,24 @@ test "the report of two stages is the model's" (
   whole = Request { counts, stages: 2, fixed: worm.map(((one, other)) => stage_of(one, other)) }
   request = if ends is some(both) { narrowed(whole, both) } else { whole }
   with_tool(() => expect_report_of_request(asked, request, top))
+}
+
+test "a second pair can make up for a first that's below one turn by itself" with scenarios {
+  // 2:1,10:33 makes 0.606 turns a sweep, but 2:1,10:33,20:10 counts. The other four have 20:33,
+  // alone or with a pair of equal gears.
+  with_tool(() => {
+    stdout = run_22("--teeth 10,20,33 --fixed 2:1 --stages 2 --turns 1.212-1.213").stdout
+    expect stdout.contains(" of 5 gear trains ") and stdout.contains("   1  2:1,20:33  1.212 ")
+  })
+}
+
+test "without --fixed, only pairs with the larger count first are tried" with scenarios {
+  // Only 12:20,60:20 makes 1.8 turns a sweep.
+  search = "--teeth 12,20,60 --stages 2 --turns 1.8-1.8"
+  with_tool(() => {
+    expect run(search).stdout.ends_with("No gears make 1.8 to 1.8 turns a sweep.\n")
+    expect run("{search} --fixed 1:1").stdout.contains("   1  1:1,12:20,60:20  1.800 ")
+  })
 }
 
 test "--gears gives a recommended train the same details" (asked: Asked, given: [FewTeeth; 5])

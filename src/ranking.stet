@@ -141,8 +141,9 @@ pub fn rank(design: Design, search: Search, top: Top) -> Ranking {
       invariant tally.is_of(tried)
 
       prove not counts[..spool_at].has(spool)
-      if spool > guide { continue }
-      trains = search.trains_from(Stage { guide, spool })
+      first = Stage { guide, spool }
+      if not search.tries(first) { continue }
+      trains = search.trains_from(first)
       tally.add_all(trains)
       spec tried = tried + trains
     }

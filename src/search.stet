@@ -29,8 +29,11 @@ pub fn stays_in_limit(teeth: ToothCounts, stages: Stages, fixed: FixedStage?) ->
   })
 }
 
+// Whether the pair is tried this way round.
+pub fn Search.tries(self, pair: Stage) -> Bool { @fixed is not none or pair.guide >= pair.spool }
+
 spec fn Search.can_make(self, pair: Stage) -> Bool {
-  @teeth.counts.has(pair.guide) and @teeth.counts.has(pair.spool) and pair.guide >= pair.spool
+  @teeth.counts.has(pair.guide) and @teeth.counts.has(pair.spool) and @tries(pair)
 }
 
 // Whether the train is made of the designer's gears, and makes turns that are in range. Two pairs
@@ -69,6 +72,13 @@ pub proof fn no_train_is_missed(search: Search, fixed: Stage, one: Stage, other:
   claim any train: Train {
     search.allows(train) and train.overall().guide == guide and train.overall().spool == spool
   }
+
+  // The train has the two pairs in the order that's printed.
+  if other is some(pair) and (pair.guide, pair.spool) < (one.guide, one.spool) {
+    prove search.allows(Gearing { fixed, first: pair, second: one })
+  } else {
+    prove search.allows(Gearing { fixed, first: one, second: other })
+  }
 }
 
 // Whether each train that's allowed is in the list once, and no other is.
@@ -96,8 +106,7 @@ pub fn Search.trains_from(self, first: Stage) -> List<Train> {
   claim never panics
 
   var trains = List<Train>()
-  alone = Gearing { fixed: @fixed, first }
-  if @is_in_range(alone) { trains.push(alone) }
+  if @wanted(Gearing { fixed: @fixed, first }) is some(alone) { trains.push(alone) }
   if @stages == 1 { return trains }
 
   counts = @teeth.counts
@@ -127,13 +136,21 @@ pub fn Search.trains_from(self, first: Stage) -> List<Train> {
       }
 
       prove not counts[..spool_at].has(spool)
-      if spool > guide or (guide == first.guide and spool < first.spool) { continue }
-      train = Gearing { fixed: @fixed, first, second: Stage { guide, spool } }
-      if @is_in_range(train) { trains.push(train) }
+      pair = Stage { guide, spool }
+      if not @tries(pair) or (guide == first.guide and spool < first.spool) { continue }
+      if @wanted(Gearing { fixed: @fixed, first, second: pair }) is some(train) {
+        trains.push(train)
+      }
     }
   }
 
   trains
+}
+
+// The gearing as a train, if it makes at least one turn and is in range.
+fn Search.wanted(self, gearing: Gearing) -> Train? {
+  train = try Train.of(gearing)
+  if @is_in_range(train) { train } else { none }
 }
 
 pub fn Search.is_in_range(self, train: Train) -> Bool {
