@@ -907,3 +907,19 @@ test "after a fixed stage, a pair may speed the guide up" with scenarios {
       == CommandResult { stdout }
   })
 }
+
+test "a repeat just after the chosen sweeps is shown, and doesn't change the advice"
+    with scenarios {
+  added = """
+
+    Your gears 9:7 have an evenness of 40.0%, and the best choice has 41.3%.
+    Yours make 1.286 turns a sweep and repeat at sweep 7.
+    The best choice makes 1.293 turns a sweep and repeats at sweep 41.
+    Keep your gears.
+
+    """
+
+  with_tool(() => {
+    expect added_by("9:7", "--width 22 --line 0.28 --teeth 12-60 --sweeps 6") == added
+  })
+}
