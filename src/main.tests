@@ -779,7 +779,7 @@ test "the present stages are printed in the order given" with scenarios {
   })
 }
 
-test "a listed train has the same evenness as the present gears" (
+test "as the present gears, a listed train has the figures that the list gives it" (
   asked: Asked,
   given: [FewTeeth; 3],
 ) with scenarios {
@@ -788,10 +788,17 @@ test "a listed train has the same evenness as the present gears" (
   with_tool(() => {
     listed = run_command(search)
     if listed.exit_code != 0 { return }
-    for row in listed.stdout.lines()[4..] {
-      [_, train, _, evenness, ..] = row.words().list() else break
-      expect added_by(train, search)
-        .starts_with("\nYour gears {train} have an evenness of {evenness}, ")
+    rows = listed.stdout.lines()[4..]
+    [_, _, best_turns, _, _, _, best_repeat, ..] =
+      rows[0].words().list() else panic("the best choice is listed")
+    for row in rows {
+      [_, train, turns, evenness, _, _, repeat, ..] = row.words().list() else break
+      added = added_by(train, search)
+      expect added.starts_with("\nYour gears {train} have an evenness of {evenness}, ")
+      expect added.contains(
+        "\nYours make {turns} turns a sweep and repeat at sweep {repeat}.\n"
+          + "The best choice makes {best_turns} turns a sweep and repeats at sweep {best_repeat}.\n"
+      )
     }
   })
 }

@@ -54,13 +54,16 @@ pub fn of_request(design: Design, request: Request, top: Int) -> Text {
 
 fn comparison(design: Design, request: Request, best: [Stage]) -> Text {
   present = request.present else return ""
-  gears = model.overall(present)
+  (gears, chosen) = (model.overall(present), model.overall(best))
   mine = model.worst_evenness(gears, design.sweeps)
-  theirs = model.worst_evenness(model.overall(best), design.sweeps)
+  theirs = model.worst_evenness(chosen, design.sweeps)
   is_ruled_out =
     model.first_clash(design, gears) is not none or not model.is_in_range(request, gears)
   "\nYour gears {model.name(present)} have an evenness of {percent(mine)}, "
     + "and the best choice has {percent(theirs)}.\n"
+    + "Yours make {turns(gears)} turns a sweep and repeat at sweep {model.repeat(gears)}.\n"
+    + "The best choice makes {turns(chosen)} turns a sweep "
+    + "and repeats at sweep {model.repeat(chosen)}.\n"
     + if is_ruled_out or mine + 20 < theirs {
       "Change to {model.name(best)}.\n"
     } else {
