@@ -24,8 +24,8 @@
    are, and the same when it's given to `--gears`.
 10. Every listed train is made of the designer's gears, and never has two chosen pairs where one
     would do.
-11. The evenness shown for the gears of `--present` is the one that their ratio would have in the
-    list.
+11. The evenness, turns and repeat shown for the gears of `--present` are those that their ratio
+    would have in the list.
 12. `--present` only adds its lines. The rest of the output and the exit code are as they are
     without it.
 
@@ -79,6 +79,8 @@ The details:
 The present gears:
 - They're kept if they're accepted, in the range of `--turns`, and no more than 2.0 points less even
   than the best choice. The figures are compared as they're printed, so 39.1% is kept against 41.1%.
+- Their repeat and the best choice's are always shown, but one after the chosen sweeps doesn't change
+  the advice.
 - They needn't have the stage that `--fixed` gives, or keep to `--stages`.
 
 Options:

@@ -65,11 +65,13 @@ To see whether new gears are worth cutting, give the ones that the reel has now:
     ...
 
     Your gears 41:32 have an evenness of 39.1%, and the best choice has 41.1%.
+    Yours make 1.281 turns a sweep and repeat at sweep 32.
+    The best choice makes 1.292 turns a sweep and repeats at sweep 24.
     Keep your gears.
 
 If yours are more than 2.0 points below the best choice, the last line names it, as in
 `Change to 31:24.` **It also does if yours are rejected, or outside `--turns`, however even they
-are.** Give them to `--gears` to see their turns and their verdict. If there's no best choice,
+are.** A repeat after the chosen sweeps doesn't change the advice. If there's no best choice,
 nothing is added. The list, its count and the exit code are as they are without `--present`.
 
 To see one pair or train in the same detail, even one that's rejected:

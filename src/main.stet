@@ -1,6 +1,7 @@
 import cli
 import io
 import ./advice
+import ./fraction
 import ./gaps { Percent, lowest_evenness }
 import ./gears { Sweeps }
 import ./lay { Design, Length }
@@ -88,6 +89,10 @@ fn comparison(design: Design, search: Search, present: Train?, pick: Train) -> T
     spec best = Percent.units(lowest_evenness(pick.overall(), design.sweeps))
     result
       == "\nYour gears {train} have an evenness of {mine}%, and the best choice has {best}%.\n"
+        + "Yours make {report.turns_per_sweep(train.overall())} turns a sweep "
+        + "and repeat at sweep {fraction.repeat(train.overall()).sweeps}.\n"
+        + "The best choice makes {report.turns_per_sweep(pick.overall())} turns a sweep "
+        + "and repeats at sweep {fraction.repeat(pick.overall()).sweeps}.\n"
         + if advice.is_good_enough(design, search, train, pick) {
           "Keep your gears.\n"
         } else {

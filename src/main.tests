@@ -674,6 +674,8 @@ test "the comparison follows the details of the best choice" with scenarios {
         3     21/24     42.8%  1 x 3/24 (4.258 mm) + 3 x 7/24 (9.935 mm)
 
     Your gears 41:32 have an evenness of 39.1%, and the best choice has 41.1%.
+    Yours make 1.281 turns a sweep and repeat at sweep 32.
+    The best choice makes 1.292 turns a sweep and repeats at sweep 24.
     Keep your gears.
 
     """
@@ -683,30 +685,40 @@ test "the comparison follows the details of the best choice" with scenarios {
   })
 }
 
-fn advised(present: Str, mine: Str, best: Str, last_line: Str) -> Text {
-  "\nYour gears {present} have an evenness of {mine}, and the best choice has {best}.\n{last_line}\n"
+// A train's evenness, turns a sweep and repeat.
+type Figures = (Text, Text, Int)
+
+const small_best: Figures = ("41.1%", "1.292", 24)
+
+fn advised(present: Str, mine: Figures, best: Figures, ending: Str) -> Text {
+  "\nYour gears {present} have an evenness of {mine.0}, and the best choice has {best.0}.\n"
+    + "Yours make {mine.1} turns a sweep and repeat at sweep {mine.2}.\n"
+    + "The best choice makes {best.1} turns a sweep and repeats at sweep {best.2}.\n{ending}\n"
 }
 
 test "gears are kept if they're 2.0 points below the best, but not 2.1" with scenarios {
   with_tool(() => {
-    expect added_by("41:32", small_search) == advised("41:32", "39.1%", "41.1%", "Keep your gears.")
-    expect added_by("73:57", small_search) == advised("73:57", "39.0%", "41.1%", "Change to 31:24.")
+    expect added_by("41:32", small_search)
+      == advised("41:32", ("39.1%", "1.281", 32), small_best, "Keep your gears.")
+    expect added_by("73:57", small_search)
+      == advised("73:57", ("39.0%", "1.281", 57), small_best, "Change to 31:24.")
   })
 }
 
 test "gears that are more even than the best choice are kept" with scenarios {
   with_tool(() => {
     expect added_by("28:20", "--width 22.25 --line 0.25 --teeth 13,21,34,55 --sweeps 4 --top 1")
-      == advised("28:20", "50.0%", "40.0%", "Keep your gears.")
+      == advised("28:20", ("50.0%", "1.400", 5), ("40.0%", "1.615", 13), "Keep your gears.")
   })
 }
 
 test "the fixed stage isn't added to the present gears" with scenarios {
   search = "--width 22 --line 0.28 --teeth 12-60 --fixed 8:1 --turns 12-14 --sweeps 6 --top 2"
+  best: Figures = ("40.0%", "12.706", 17)
   with_tool(() => {
     expect added_by("8:1,56:33", search)
-      == advised("8:1,56:33", "35.7%", "40.0%", "Change to 8:1,27:17.")
-    expect added_by("216:17", search) == advised("216:17", "40.0%", "40.0%", "Keep your gears.")
+      == advised("8:1,56:33", ("35.7%", "13.576", 33), best, "Change to 8:1,27:17.")
+    expect added_by("216:17", search) == advised("216:17", best, best, "Keep your gears.")
   })
 }
 
@@ -714,17 +726,18 @@ test "a present train is compared with the best of two stages" with scenarios {
   search = "--width 22 --line 0.28 --teeth 12-60 --stages 2 --turns 18-20 --sweeps 5 --top 1"
   with_tool(() => {
     expect added_by("60:14,54:12", search)
-      == advised("60:14,54:12", "40.0%", "40.5%", "Keep your gears.")
+      == advised("60:14,54:12", ("40.0%", "19.286", 7), ("40.5%", "19.288", 52), "Keep your gears.")
   })
 }
 
 test "rejected gears aren't kept, however even they are" with scenarios {
   // 79:24 is as even as 31:24, but its closest passes are only 1.670 mm apart.
+  mine: Figures = ("41.1%", "3.292", 24)
   with_tool(() => {
     expect added_by("79:24", "{small_search} --clearance 1.67")
-      == advised("79:24", "41.1%", "41.1%", "Keep your gears.")
+      == advised("79:24", mine, small_best, "Keep your gears.")
     expect added_by("79:24", "{small_search} --clearance 1.671")
-      == advised("79:24", "41.1%", "41.1%", "Change to 31:24.")
+      == advised("79:24", mine, small_best, "Change to 31:24.")
   })
 }
 
@@ -830,7 +843,7 @@ test "the last --present counts" with scenarios {
   search = "--width 22.25 --line 0.25 --teeth 13,21,34,55 --sweeps 6 --top 1"
   with_tool(() => {
     expect added_by("{each("50:20", "1:2")} --present 55:21", search)
-      == advised("55:21", "37.5%", "37.5%", "Keep your gears.")
+      == advised("55:21", ("37.5%", "2.619", 21), ("37.5%", "1.618", 34), "Keep your gears.")
   })
 }
 
@@ -917,16 +930,8 @@ test "after a fixed stage, a pair may speed the guide up" with scenarios {
 
 test "a repeat just after the chosen sweeps is shown, and doesn't change the advice"
     with scenarios {
-  added = """
-
-    Your gears 9:7 have an evenness of 40.0%, and the best choice has 41.3%.
-    Yours make 1.286 turns a sweep and repeat at sweep 7.
-    The best choice makes 1.293 turns a sweep and repeats at sweep 41.
-    Keep your gears.
-
-    """
-
   with_tool(() => {
-    expect added_by("9:7", "--width 22 --line 0.28 --teeth 12-60 --sweeps 6") == added
+    expect added_by("9:7", "--width 22 --line 0.28 --teeth 12-60 --sweeps 6")
+      == advised("9:7", ("40.0%", "1.286", 7), ("41.3%", "1.293", 41), "Keep your gears.")
   })
 }

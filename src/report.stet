@@ -61,6 +61,10 @@ pub fn comparison(search: Search, present: Choice, best: Choice) -> Text {
   keeps = advice.should_keep(search, present, best)
   "Your gears {present.train} have an evenness of {present.evenness}%, "
     + "and the best choice has {best.evenness}%.\n"
+    + "Yours make {turns_per_sweep(present.gears)} turns a sweep "
+    + "and repeat at sweep {present.repeat.sweeps}.\n"
+    + "The best choice makes {turns_per_sweep(best.gears)} turns a sweep "
+    + "and repeats at sweep {best.repeat.sweeps}.\n"
     + if keeps { "Keep your gears.\n" } else { "Change to {best.train}.\n" }
 }
 
@@ -81,7 +85,7 @@ fn range_text(turns: TurnsRange) -> Text {
   "{short(turns.low)} to {short(turns.high)} turns a sweep"
 }
 
-fn turns_per_sweep(gears: Gears) -> Turns {
+pub fn turns_per_sweep(gears: Gears) -> Turns {
   // It's the nearest thousandth, and the higher one if two are as near.
   claim -gears.spool < 2 * (result.units * gears.spool - 1000 * gears.guide) <= gears.spool
 
