@@ -737,7 +737,7 @@ test "rejected gears aren't kept, however even they are" with scenarios {
     expect added_by("79:24", "{small_search} --clearance 1.67")
       == advised("79:24", mine, small_best, "Keep your gears.")
     expect added_by("79:24", "{small_search} --clearance 1.671")
-      == advised("79:24", mine, small_best, "Change to 31:24.")
+      == advised("79:24", mine, small_best, "Yours are rejected at sweep 3.\nChange to 31:24.")
   })
 }
 
@@ -933,5 +933,42 @@ test "a repeat just after the chosen sweeps is shown, and doesn't change the adv
   with_tool(() => {
     expect added_by("9:7", "--width 22 --line 0.28 --teeth 12-60 --sweeps 6")
       == advised("9:7", ("40.0%", "1.286", 7), ("41.3%", "1.293", 41), "Keep your gears.")
+  })
+}
+
+test "gears that are outside --turns are said to be" with scenarios {
+  stdout = """
+    Spool 22.25 mm wide, line 0.25 mm thick, clearance 0.25 mm, 3 sweeps
+
+    Accepted 27 of 35 gear pairs with 1 to 1.25 turns a sweep. Each ratio is listed once, with its smallest gears:
+    rank  gears  turns  evenness   closest  repeat  verdict   continued fraction
+       1  30:24  1.250     33.3%  8.800 mm       4  accepted  [1; 4]
+
+    The best choice is 30:24.
+    Gears 30:24 make 1.250 turns a sweep, or [1; 4].
+    Accepted: the closest passes are 8.800 mm apart.
+
+    Repeats, in fractions of a turn (and along the spool):
+    sweep  turns  misses the start by
+        1      1  6/24 (8.800 mm)
+        4      5  nothing: the pattern repeats exactly
+
+    Gaps between passes as the layers build up:
+    sweep  lands at  evenness  gaps
+        1      6/24     33.3%  1 x 6/24 (8.800 mm) + 1 x 18/24 (full width)
+        2     12/24     50.0%  2 x 6/24 (8.800 mm) + 1 x 12/24 (17.600 mm)
+        3     18/24    100.0%  4 x 6/24 (8.800 mm)
+
+    Your gears 41:32 have an evenness of 39.1%, and the best choice has 33.3%.
+    Yours make 1.281 turns a sweep and repeat at sweep 32.
+    The best choice makes 1.250 turns a sweep and repeats at sweep 4.
+    Yours are outside 1 to 1.25 turns a sweep.
+    Change to 30:24.
+
+    """
+
+  with_tool(() => {
+    expect run("--teeth 24-31 --sweeps 3 --turns 1-1.25 --top 1 --present 41:32")
+      == CommandResult { stdout }
   })
 }
