@@ -87,12 +87,26 @@ fn comparison(design: Design, search: Search, present: Train?, pick: Train) -> T
   claim if present is some(train) {
     spec mine = Percent.units(lowest_evenness(train.overall(), design.sweeps))
     spec best = Percent.units(lowest_evenness(pick.overall(), design.sweeps))
+    spec rejected = if lay.first_clash(design, train.overall()) is some(sweep) {
+      "Yours are rejected at sweep {sweep}.\n"
+    } else {
+      ""
+    }
+
+    spec outside = if search.turns is some(turns) and not turns.has(train.overall()) {
+      "Yours are outside {report.range_text(turns)}.\n"
+    } else {
+      ""
+    }
+
     result
       == "\nYour gears {train} have an evenness of {mine}%, and the best choice has {best}%.\n"
         + "Yours make {report.turns_per_sweep(train.overall())} turns a sweep "
         + "and repeat at sweep {fraction.repeat(train.overall()).sweeps}.\n"
         + "The best choice makes {report.turns_per_sweep(pick.overall())} turns a sweep "
         + "and repeats at sweep {fraction.repeat(pick.overall()).sweeps}.\n"
+        + rejected
+        + outside
         + if advice.is_good_enough(design, search, train, pick) {
           "Keep your gears.\n"
         } else {

@@ -784,6 +784,20 @@ test "the report with a present train and a range is the model's" (
   })
 }
 
+// Drawn spools reject most gears, so this tries every mix of the things that the advice goes by.
+test "the advice is the model's, on a spool where gears can pass" with scenarios {
+  asked = Asked { line: 25, spare: 2200, clearance: each(0, 25, 250), sweeps: each(4, 7, 9) }
+  ranges: List<(Int, Int)?> = [none, (1000, 1400), (1500, 1700), (2300, 2700)]
+  with_tool(() => {
+    for turns in ranges {
+      for (guide, spool) in [(1, 1), (5, 4), (7, 5), (9, 7), (11, 9), (21, 13), (55, 21)] {
+        present = [model.Stage { guide, spool }]
+        expect_report_of_request(asked, Request { counts: [5, 7, 8, 9], turns, present }, 1)
+      }
+    }
+  })
+}
+
 test "the present stages are printed in the order given" with scenarios {
   present = each("41:32,9:9", "9:9,41:32", "82:64,9:9,7:7")
   with_tool(() => {

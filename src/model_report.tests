@@ -9,8 +9,7 @@ pub fn of_train(design: Design, stages: [Stage]) -> Text {
 }
 
 pub fn of_request(design: Design, request: Request, top: Int) -> Text {
-  range =
-    request.turns.map(((low, high)) => "{F64(low) / 1000.0} to {F64(high) / 1000.0} turns a sweep")
+  range = request.turns.map(range_text)
   ratios = model.ranking(design, request)
   if ratios.is_empty() {
     return heading(design) + "No gears make {range else panic("any count makes a pair")}.\n"
@@ -57,18 +56,35 @@ fn comparison(design: Design, request: Request, best: [Stage]) -> Text {
   (gears, chosen) = (model.overall(present), model.overall(best))
   mine = model.worst_evenness(gears, design.sweeps)
   theirs = model.worst_evenness(chosen, design.sweeps)
-  is_ruled_out =
-    model.first_clash(design, gears) is not none or not model.is_in_range(request, gears)
+  against = reasons(design, request, gears)
   "\nYour gears {model.name(present)} have an evenness of {percent(mine)}, "
     + "and the best choice has {percent(theirs)}.\n"
     + "Yours make {turns(gears)} turns a sweep and repeat at sweep {model.repeat(gears)}.\n"
     + "The best choice makes {turns(chosen)} turns a sweep "
     + "and repeats at sweep {model.repeat(chosen)}.\n"
-    + if is_ruled_out or mine + 20 < theirs {
+    + against
+    + if against != "" or mine + 20 < theirs {
       "Change to {model.name(best)}.\n"
     } else {
       "Keep your gears.\n"
     }
+}
+
+fn reasons(design: Design, request: Request, gears: Gears) -> Text {
+  var text = ""
+  if model.first_clash(design, gears) is some(sweep) {
+    text.add("Yours are rejected at sweep {sweep}.\n")
+  }
+
+  if request.turns is some(range) and not model.is_in_range(request, gears) {
+    text.add("Yours are outside {range_text(range)}.\n")
+  }
+
+  text
+}
+
+fn range_text(range: (Int, Int)) -> Text {
+  "{F64(range.0) / 1000.0} to {F64(range.1) / 1000.0} turns a sweep"
 }
 
 fn heading(design: Design) -> Text {

@@ -81,7 +81,7 @@ pub fn details(design: Design, train: Train) -> Text {
 
 fn short<D: Decimal>(number: D) -> Text { number.text().without_trailing_zeros() }
 
-fn range_text(turns: TurnsRange) -> Text {
+pub fn range_text(turns: TurnsRange) -> Text {
   "{short(turns.low)} to {short(turns.high)} turns a sweep"
 }
 
