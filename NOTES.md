@@ -1,11 +1,7 @@
 # Notes
 
 ## Open questions about the spec
-- **Should `--present` ever say to keep gears that are rejected, or outside `--turns`?** The ticket
-  goes by evenness alone, and such gears can be as even as the best choice. But "Keep your gears."
-  recommends them, which rules 6 and 8 forbid. So for those the last line is "Change to ...",
-  whatever the two figures are. The ticket allows just two lines, so no reason is printed. Should
-  one be?
+None.
 
 ## Rules that must always hold
 1. A reported repeat is the first sweep at which the pattern returns exactly.
@@ -28,6 +24,8 @@
     would have in the list.
 12. `--present` only adds its lines. The rest of the output and the exit code are as they are
     without it.
+13. Present gears that are rejected or out of range are never kept, and each of those reasons is
+    printed exactly when it's true.
 
 ## Other rules that a user would notice
 The reel:

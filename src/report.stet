@@ -65,7 +65,19 @@ pub fn comparison(search: Search, present: Choice, best: Choice) -> Text {
     + "and repeat at sweep {present.repeat.sweeps}.\n"
     + "The best choice makes {turns_per_sweep(best.gears)} turns a sweep "
     + "and repeats at sweep {best.repeat.sweeps}.\n"
+    + reasons(search, present)
     + if keeps { "Keep your gears.\n" } else { "Change to {best.train}.\n" }
+}
+
+// Why the present gears won't do, however even they are.
+fn reasons(search: Search, present: Choice) -> Text {
+  var text = ""
+  if present.clash is some(sweep) { text.add("Yours are rejected at sweep {sweep}.\n") }
+  if search.turns is some(turns) and not turns.has(present.gears) {
+    text.add("Yours are outside {range_text(turns)}.\n")
+  }
+
+  text
 }
 
 pub const no_pick =
