@@ -830,11 +830,52 @@ test "as the present gears, a listed train has the figures that the list gives i
   })
 }
 
-test "--present adds nothing if there's no best choice" with scenarios {
-  search = "--width 22.25 --line 0.25 --teeth 20,50 {each("", "--turns 8-9")}"
+test "gears that pass are kept if no ratio keeps the clearance" with scenarios {
   with_tool(() => {
-    expect run_command(search).exit_code == 1
-    expect added_by("55:34", search) == ""
+    expect added_by("55:34", "--width 22 --line 0.28 --teeth 12-20 --sweeps 30")
+      == "\nYour gears 55:34 have an evenness of 33.3%.\n"
+        + "Yours make 1.618 turns a sweep and repeat at sweep 34.\nKeep your gears.\n"
+  })
+}
+
+test "gears that pass are kept if no others make the turns" with scenarios {
+  stdout = """
+    Spool 22 mm wide, line 0.28 mm thick, clearance 0.28 mm, 10 sweeps
+
+    No gears make 6 to 7 turns a sweep.
+
+    Your gears 8:1,14:17 have an evenness of 25.0%.
+    Yours make 6.588 turns a sweep and repeat at sweep 17.
+    Keep your gears.
+
+    """
+
+  with_tool(() => {
+    expect run_22("--teeth 12-60 --turns 6-7 --present 8:1,14:17")
+      == CommandResult { exit_code: 1, stdout }
+  })
+}
+
+test "with no best choice, both reasons stand in place of the advice" with scenarios {
+  stdout = """
+    Spool 22 mm wide, line 0.28 mm thick, clearance 0.28 mm, 30 sweeps
+
+    Accepted 0 of 42 gear pairs with 1 to 1.5 turns a sweep. Each ratio is listed once, with its smallest gears:
+    rank  gears  turns  evenness   closest  repeat  verdict               continued fraction
+       1  20:19  1.053      0.0%  0.000 mm      19  rejected at sweep 19  [1; 19]
+
+    No ratio keeps the clearance. Try fewer sweeps, less clearance or other gears.
+
+    Your gears 50:20 have an evenness of 0.0%.
+    Yours make 2.500 turns a sweep and repeat at sweep 2.
+    Yours are rejected at sweep 2.
+    Yours are outside 1 to 1.5 turns a sweep.
+
+    """
+
+  with_tool(() => {
+    expect run_22("--teeth 12-20 --sweeps 30 --turns 1-1.5 --top 1 --present 50:20")
+      == CommandResult { exit_code: 1, stdout }
   })
 }
 
