@@ -12,7 +12,9 @@ pub fn of_request(design: Design, request: Request, top: Int) -> Text {
   range = request.turns.map(range_text)
   ratios = model.ranking(design, request)
   if ratios.is_empty() {
-    return heading(design) + "No gears make {range else panic("any count makes a pair")}.\n"
+    return heading(design)
+      + "No gears make {range else panic("any count makes a pair")}.\n"
+      + assessment(design, request)
   }
 
   var rows: List<List<Text>> = [
@@ -37,6 +39,7 @@ pub fn of_request(design: Design, request: Request, top: Int) -> Text {
   noun = if request.fixed is not none or request.stages == 2 { "train" } else { "pair" }
   ending = if accepted == 0 {
     "No ratio keeps the clearance. Try fewer sweeps, less clearance or other gears.\n"
+      + assessment(design, request)
   } else {
     "The best choice is {model.name(ratios[0])}.\n"
       + details(design, ratios[0])
@@ -68,6 +71,17 @@ fn comparison(design: Design, request: Request, best: [Stage]) -> Text {
     } else {
       "Keep your gears.\n"
     }
+}
+
+// What's said of the present gears if there's no best choice.
+fn assessment(design: Design, request: Request) -> Text {
+  present = request.present else return ""
+  gears = model.overall(present)
+  against = reasons(design, request, gears)
+  "\nYour gears {model.name(present)} have an evenness of "
+    + "{percent(model.worst_evenness(gears, design.sweeps))}.\n"
+    + "Yours make {turns(gears)} turns a sweep and repeat at sweep {model.repeat(gears)}.\n"
+    + if against == "" { "Keep your gears.\n" } else { against }
 }
 
 fn reasons(design: Design, request: Request, gears: Gears) -> Text {
