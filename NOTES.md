@@ -63,7 +63,7 @@ The list:
 - A ratio is shown with the train that has the fewest stages, then the fewest teeth in all, then the
   smallest counts from left to right. The line above the list counts every train in range, even
   those that share a ratio.
-- If nothing is in range, there's no list. One line says so, and the exit code is 1.
+- If nothing is in range, there's no list. A line says so, and the exit code is 1.
 - The ranking compares evenness as it's printed, rounded down to 0.1%.
 - What happens after the chosen sweeps only breaks a tie. So for 4 sweeps, `--teeth 12-60` gives
   21:15, which repeats exactly at sweep 5.
@@ -77,6 +77,8 @@ The details:
 The present gears:
 - They're kept if they're accepted, in the range of `--turns`, and no more than 2.0 points less even
   than the best choice. The figures are compared as they're printed, so 39.1% is kept against 41.1%.
+- If there's no best choice, they're kept if they're accepted and in range. Otherwise the reasons end
+  the output. The exit code is 1 either way.
 - Their repeat and the best choice's are always shown, but one after the chosen sweeps doesn't change
   the advice.
 - They needn't have the stage that `--fixed` gives, or keep to `--stages`.

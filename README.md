@@ -72,8 +72,11 @@ To see whether new gears are worth cutting, give the ones that the reel has now:
 If yours are more than 2.0 points below the best choice, the last line names it, as in
 `Change to 31:24.` **It also does if yours are rejected, or outside `--turns`, however even they
 are.** A line before it then gives each reason, as in `Yours are rejected at sweep 7.` or
-`Yours are outside 1 to 1.25 turns a sweep.` A repeat after the chosen sweeps doesn't change the advice. If there's no best choice,
-nothing is added. The list, its count and the exit code are as they are without `--present`.
+`Yours are outside 1 to 1.25 turns a sweep.` A repeat after the chosen sweeps doesn't change the
+advice.
+
+If there's no best choice, you still get the figures for your gears, and then either the reasons or
+`Keep your gears.` The list, its count and the exit code are always as they are without `--present`.
 
 To see one pair or train in the same detail, even one that's rejected:
 

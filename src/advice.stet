@@ -11,19 +11,21 @@ import ./turns { range_goes_by_ratio }
 const margin: Percent = 2.0
 
 // The rule, in terms of the real passes and gaps. Evenness is in tenths of a point here.
-pub spec fn is_good_enough(design: Design, search: Search, present: Train, pick: Train) -> Bool {
+pub spec fn is_good_enough(design: Design, search: Search, present: Train, pick: Train?) -> Bool {
   keeps_clear(design, present.overall(), design.sweeps)
     and (if search.turns is some(turns) { turns.has(present.overall()) })
-    and lowest_evenness(present.overall(), design.sweeps) + 20
-      >= lowest_evenness(pick.overall(), design.sweeps)
+    and if pick is some(best) {
+      lowest_evenness(present.overall(), design.sweeps) + 20
+        >= lowest_evenness(best.overall(), design.sweeps)
+    }
 }
 
 // To keep gears is to recommend them, so however even they are, they have to be accepted and in
-// range.
-pub fn should_keep(search: Search, present: Choice, best: Choice) -> Bool {
-  present.clash is none
-    and search.is_in_range(present.train)
-    and best.evenness - present.evenness <= margin
+// range. If there's no best choice, that's enough.
+pub fn should_keep(search: Search, present: Choice, pick: Choice?) -> Bool {
+  if present.clash is not none or not search.is_in_range(present.train) { return false }
+  best = pick else return true
+  best.evenness - present.evenness <= margin
 }
 
 // Nobody is told to keep gears that lay line too close, or that are far worse than some they could

@@ -55,9 +55,9 @@ fn choose(design: Design, search: Search, top: Top, present: Train?) -> Answer {
   claim result.exit.code == if ranking.rejects_all(design, search) { 1 } else { 0 }
   claim if ranking.rejects_all(design, search) {
     if search.turns is some(turns) and every train: Train { not search.allows(train) } {
-      result.text == report.none_in_range(turns)
+      result.text == report.none_in_range(turns) + comparison(design, search, present, none)
     } else {
-      result.text.ends_with(report.no_pick)
+      result.text.ends_with(report.no_pick + comparison(design, search, present, none))
     }
   } else {
     any pick: Train {
@@ -72,63 +72,69 @@ fn choose(design: Design, search: Search, top: Top, present: Train?) -> Answer {
   claim terminates
 
   ranked = ranking.rank(design, search, top)
+  added = comparison(design, search, present, ranked.pick())
   if ranked.best.is_empty() and search.turns is some(turns) {
-    return Answer { text: report.none_in_range(turns), exit: :rejected }
+    return Answer { text: report.none_in_range(turns) + added, exit: :rejected }
   }
 
   choices = report.choices(design, search, ranked)
-  pick = ranked.pick() else return Answer { text: "{choices}\n{report.no_pick}", exit: :rejected }
-  ending = report.recommendation(design, pick) + comparison(design, search, present, pick)
-  Answer { text: "{choices}\n{ending}", exit: :accepted }
+  pick = ranked.pick()
+    else return Answer { text: "{choices}\n{report.no_pick + added}", exit: :rejected }
+  Answer { text: "{choices}\n{report.recommendation(design, pick) + added}", exit: :accepted }
 }
 
-// What --present adds after the best choice.
-fn comparison(design: Design, search: Search, present: Train?, pick: Train) -> Text {
+// What --present adds at the end.
+fn comparison(design: Design, search: Search, present: Train?, pick: Train?) -> Text {
   claim if present is some(train) {
-    spec mine = Percent.units(lowest_evenness(train.overall(), design.sweeps))
-    spec best = Percent.units(lowest_evenness(pick.overall(), design.sweeps))
-    spec rejected = if lay.first_clash(design, train.overall()) is some(sweep) {
+    spec gears = train.overall()
+    spec mine = Percent.units(lowest_evenness(gears, design.sweeps))
+    spec yours = "Yours make {report.turns_per_sweep(gears)} turns a sweep "
+      + "and repeat at sweep {fraction.repeat(gears).sweeps}.\n"
+    spec rejected = if lay.first_clash(design, gears) is some(sweep) {
       "Yours are rejected at sweep {sweep}.\n"
     } else {
       ""
     }
 
-    spec outside = if search.turns is some(turns) and not turns.has(train.overall()) {
+    spec outside = if search.turns is some(turns) and not turns.has(gears) {
       "Yours are outside {report.range_text(turns)}.\n"
     } else {
       ""
     }
 
-    result
-      == "\nYour gears {train} have an evenness of {mine}%, and the best choice has {best}%.\n"
-        + "Yours make {report.turns_per_sweep(train.overall())} turns a sweep "
-        + "and repeat at sweep {fraction.repeat(train.overall()).sweeps}.\n"
-        + "The best choice makes {report.turns_per_sweep(pick.overall())} turns a sweep "
-        + "and repeats at sweep {fraction.repeat(pick.overall()).sweeps}.\n"
-        + rejected
-        + outside
-        + if advice.is_good_enough(design, search, train, pick) {
-          "Keep your gears.\n"
-        } else {
-          "Change to {pick}.\n"
-        }
+    spec keeps = advice.is_good_enough(design, search, train, pick)
+    if pick is some(chosen) {
+      spec best = Percent.units(lowest_evenness(chosen.overall(), design.sweeps))
+      result
+        == "\nYour gears {train} have an evenness of {mine}%, and the best choice has {best}%.\n"
+          + yours
+          + "The best choice makes {report.turns_per_sweep(chosen.overall())} turns a sweep "
+          + "and repeats at sweep {fraction.repeat(chosen.overall()).sweeps}.\n"
+          + rejected
+          + outside
+          + if keeps { "Keep your gears.\n" } else { "Change to {chosen}.\n" }
+    } else {
+      result
+        == "\nYour gears {train} have an evenness of {mine}%.\n"
+          + yours
+          + if keeps { "Keep your gears.\n" } else { rejected + outside }
+    }
   } else {
     result == ""
   }
 
   train = present else return ""
-  "\n{report.comparison(search, ranking.judge(design, train), ranking.judge(design, pick))}"
+  judged = ranking.judge(design, train)
+  rival = pick else return "\n{report.assessment(search, judged)}"
+  "\n{report.comparison(search, judged, ranking.judge(design, rival))}"
 }
 
 pub proof fn present_only_adds(design: Design, search: Search, top: Top, present: Train) {
   spec plain = choose(design, search, top, none)
   spec compared = choose(design, search, top, present)
+  spec pick = ranking.rank(design, search, top).pick()
   claim compared.exit == plain.exit
-  claim if ranking.rank(design, search, top).pick() is some(pick) {
-    compared.text == plain.text + comparison(design, search, present, pick)
-  } else {
-    compared.text == plain.text
-  }
+  claim compared.text == plain.text + comparison(design, search, present, pick)
 }
 
 fn examine(design: Design, train: Train) -> Answer {

@@ -879,6 +879,14 @@ test "with no best choice, both reasons stand in place of the advice" with scena
   })
 }
 
+test "gears that pass are kept after a list of rejected ratios" with scenarios {
+  with_tool(() => {
+    expect added_by("55:34", "--width 22.25 --line 0.25 --teeth 20,50")
+      == "\nYour gears 55:34 have an evenness of 37.5%.\n"
+        + "Yours make 1.618 turns a sweep and repeat at sweep 34.\nKeep your gears.\n"
+  })
+}
+
 test "a malformed or oversized --present is refused" with scenarios {
   present = each("55", "55:0", "55:21,", "2:1,2:1,2:1,2:1")
   with_tool(() => {

@@ -61,12 +61,24 @@ pub fn comparison(search: Search, present: Choice, best: Choice) -> Text {
   keeps = advice.should_keep(search, present, best)
   "Your gears {present.train} have an evenness of {present.evenness}%, "
     + "and the best choice has {best.evenness}%.\n"
-    + "Yours make {turns_per_sweep(present.gears)} turns a sweep "
-    + "and repeat at sweep {present.repeat.sweeps}.\n"
+    + turns_and_repeat(present)
     + "The best choice makes {turns_per_sweep(best.gears)} turns a sweep "
     + "and repeats at sweep {best.repeat.sweeps}.\n"
     + reasons(search, present)
     + if keeps { "Keep your gears.\n" } else { "Change to {best.train}.\n" }
+}
+
+// Stands in for the comparison if there's no best choice.
+pub fn assessment(search: Search, present: Choice) -> Text {
+  keeps = advice.should_keep(search, present, none)
+  "Your gears {present.train} have an evenness of {present.evenness}%.\n"
+    + turns_and_repeat(present)
+    + if keeps { "Keep your gears.\n" } else { reasons(search, present) }
+}
+
+fn turns_and_repeat(present: Choice) -> Text {
+  "Yours make {turns_per_sweep(present.gears)} turns a sweep "
+    + "and repeat at sweep {present.repeat.sweeps}.\n"
 }
 
 // Why the present gears won't do, however even they are.
