@@ -1035,3 +1035,61 @@ test "gears that are outside --turns are said to be" with scenarios {
       == CommandResult { stdout }
   })
 }
+
+test "gears that lay every pass on the last aren't kept, even with no clearance" with scenarios {
+  stdout = """
+    Spool 22 mm wide, line 0.28 mm thick, clearance 0 mm, 6 sweeps
+
+    Accepted 10 of 10 gear pairs. Each ratio is listed once, with its smallest gears:
+    rank  gears  turns  evenness   closest  repeat  verdict   continued fraction
+       1    6:5  1.200      0.0%  0.000 mm       5  accepted  [1; 5]
+
+    The best choice is 6:5.
+    Gears 6:5 make 1.200 turns a sweep, or [1; 5].
+    Accepted: the closest passes are 0.000 mm apart.
+
+    Repeats, in fractions of a turn (and along the spool):
+    sweep  turns  misses the start by
+        1      1  1/5 (7.240 mm)
+        5      6  nothing: the pattern repeats exactly
+
+    Gaps between passes as the layers build up:
+    sweep  lands at  evenness  gaps
+        1       1/5     25.0%  1 x 1/5 (7.240 mm) + 1 x 4/5 (full width)
+        2       2/5     33.3%  2 x 1/5 (7.240 mm) + 1 x 3/5 (21.720 mm)
+        3       3/5     50.0%  3 x 1/5 (7.240 mm) + 1 x 2/5 (14.480 mm)
+        4       4/5    100.0%  5 x 1/5 (7.240 mm)
+        5       0/5      0.0%  1 x 0/5 (0.000 mm) + 5 x 1/5 (7.240 mm)
+    Every later sweep lands on an earlier pass too.
+
+    Your gears 1:1 have an evenness of 0.0%, and the best choice has 0.0%.
+    Yours make 1.000 turns a sweep and repeat at sweep 1.
+    The best choice makes 1.200 turns a sweep and repeats at sweep 5.
+    Change to 6:5.
+
+    """
+
+  with_tool(() => {
+    expect run_22("--teeth 3-6 --sweeps 6 --clearance 0 --top 1 --present 1:1")
+      == CommandResult { stdout }
+  })
+}
+
+test "gears aren't kept if they repeat in the chosen sweeps, and before the best choice"
+    with scenarios {
+  // In each search, no ratio is more than 2.0 points ahead.
+  with_tool(() => {
+    expect added_by("1:1", "--width 22 --line 0.28 --teeth 12-60 --sweeps 60 --clearance 0")
+      == advised("1:1", ("0.0%", "1.000", 1), ("0.0%", "1.017", 59), "Change to 60:59.")
+
+    // The last sweep counts.
+    search = "--width 22 --line 0.28 --teeth 59,60 --clearance 0"
+    expect added_by("6:5", "{search} --sweeps 5").ends_with("Change to 60:59.\n")
+    expect added_by("6:5", "{search} --sweeps 4").ends_with("Keep your gears.\n")
+
+    // These repeat a sweep before the best choice, with it and after it.
+    expect added_by("59:58", "{search} --sweeps 60").ends_with("Change to 60:59.\n")
+    expect added_by("61:59", "{search} --sweeps 60").ends_with("Keep your gears.\n")
+    expect added_by("61:60", "{search} --sweeps 60").ends_with("Keep your gears.\n")
+  })
+}
