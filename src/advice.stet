@@ -1,6 +1,6 @@
 // Whether new gears are worth cutting, for a reel that already has some.
 import ./gaps { Percent, lowest_evenness }
-import ./gears { same_ratio }
+import ./gears { position, same_ratio }
 import ./lay { Design, keeps_clear }
 import ./ranking { Choice, Top, is_best, judge }
 import ./search { Search }
@@ -38,6 +38,24 @@ pub proof fn keeping_does_no_harm(design: Design, search: Search, present: Train
     if search.allows(rival) and keeps_clear(design, rival.overall(), design.sweeps) {
       lowest_evenness(rival.overall(), design.sweeps)
         <= lowest_evenness(present.overall(), design.sweeps) + 20
+    }
+  }
+}
+
+// Whatever the clearance, kept gears don't come back to the first pass in the chosen sweeps, unless
+// the best choice would have done so by then.
+pub proof fn kept_gears_ridge_no_sooner(
+  design: Design,
+  search: Search,
+  present: Train,
+  pick: Train,
+) {
+  require should_keep(search, judge(design, present), judge(design, pick))
+  claim every sweep in 1..=design.sweeps {
+    if position(present.overall(), sweep) == position(present.overall(), 0) {
+      any by_then in 1..=sweep {
+        position(pick.overall(), by_then) == position(pick.overall(), 0)
+      }
     }
   }
 }

@@ -60,13 +60,14 @@ fn comparison(design: Design, request: Request, best: [Stage]) -> Text {
   mine = model.worst_evenness(gears, design.sweeps)
   theirs = model.worst_evenness(chosen, design.sweeps)
   against = reasons(design, request, gears)
+  ridges_first = model.repeat(gears) <= design.sweeps and model.repeat(gears) < model.repeat(chosen)
   "\nYour gears {model.name(present)} have an evenness of {percent(mine)}, "
     + "and the best choice has {percent(theirs)}.\n"
     + "Yours make {turns(gears)} turns a sweep and repeat at sweep {model.repeat(gears)}.\n"
     + "The best choice makes {turns(chosen)} turns a sweep "
     + "and repeats at sweep {model.repeat(chosen)}.\n"
     + against
-    + if against != "" or mine + 20 < theirs {
+    + if against != "" or ridges_first or mine + 20 < theirs {
       "Change to {model.name(best)}.\n"
     } else {
       "Keep your gears.\n"
