@@ -1,7 +1,10 @@
 # Notes
 
 ## Open questions about the spec
-None.
+- **If there's no best choice, should gears that repeat within the chosen sweeps be kept?** With
+  `--clearance 0` they're accepted, and there's no best choice to repeat later, so rule 14 doesn't
+  apply. `--width 22 --line 0.28 --teeth 12-60 --turns 6-7 --clearance 0 --present 6:1` therefore
+  shows the repeat at sweep 1, and says "Keep your gears."
 
 ## Rules that must always hold
 1. A reported repeat is the first sweep at which the pattern returns exactly.
@@ -26,6 +29,8 @@ None.
     without it.
 13. Present gears that are rejected or out of range are never kept, and each of those reasons is
     printed exactly when it's true.
+14. Present gears that repeat within the chosen sweeps, the last included, and sooner than the best
+    choice does, are never kept.
 
 ## Other rules that a user would notice
 The reel:
@@ -77,6 +82,7 @@ The details:
 The present gears:
 - They're kept if they're accepted, in the range of `--turns`, and no more than 2.0 points less even
   than the best choice. The figures are compared as they're printed, so 39.1% is kept against 41.1%.
+  Rule 14 is the one exception, and no line gives it as a reason.
 - If there's no best choice, they're kept if they're accepted and in range. Otherwise the reasons end
   the output. The exit code is 1 either way.
 - Their repeat and the best choice's are always shown, but one after the chosen sweeps doesn't change

@@ -72,8 +72,9 @@ To see whether new gears are worth cutting, give the ones that the reel has now:
 If yours are more than 2.0 points below the best choice, the last line names it, as in
 `Change to 31:24.` **It also does if yours are rejected, or outside `--turns`, however even they
 are.** A line before it then gives each reason, as in `Yours are rejected at sweep 7.` or
-`Yours are outside 1 to 1.25 turns a sweep.` A repeat after the chosen sweeps doesn't change the
-advice.
+`Yours are outside 1 to 1.25 turns a sweep.` Nor are gears kept if they repeat within the chosen
+sweeps, and sooner than the best choice does, which only `--clearance 0` would otherwise allow. A
+repeat after the chosen sweeps doesn't change the advice.
 
 If there's no best choice, you still get the figures for your gears, and then either the reasons or
 `Keep your gears.` The list, its count and the exit code are always as they are without `--present`.

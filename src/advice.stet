@@ -1,4 +1,5 @@
 // Whether new gears are worth cutting, for a reel that already has some.
+import ./fraction
 import ./gaps { Percent, lowest_evenness }
 import ./gears { position, same_ratio }
 import ./lay { Design, keeps_clear }
@@ -15,16 +16,22 @@ pub spec fn is_good_enough(design: Design, search: Search, present: Train, pick:
   keeps_clear(design, present.overall(), design.sweeps)
     and (if search.turns is some(turns) { turns.has(present.overall()) })
     and if pick is some(best) {
-      lowest_evenness(present.overall(), design.sweeps) + 20
-        >= lowest_evenness(best.overall(), design.sweeps)
+      repeat = fraction.repeat(present.overall()).sweeps
+      (repeat > design.sweeps or repeat >= fraction.repeat(best.overall()).sweeps)
+        and lowest_evenness(present.overall(), design.sweeps) + 20
+          >= lowest_evenness(best.overall(), design.sweeps)
     }
 }
 
 // To keep gears is to recommend them, so however even they are, they have to be accepted and in
 // range. If there's no best choice, that's enough.
-pub fn should_keep(search: Search, present: Choice, pick: Choice?) -> Bool {
+pub fn should_keep(design: Design, search: Search, present: Choice, pick: Choice?) -> Bool {
   if present.clash is not none or not search.is_in_range(present.train) { return false }
   best = pick else return true
+
+  // With no clearance, gears that repeat are accepted, and have 0.0% however soon they do it.
+  repeat = present.repeat.sweeps
+  if repeat <= design.sweeps and repeat < best.repeat.sweeps { return false }
   best.evenness - present.evenness <= margin
 }
 
@@ -32,7 +39,7 @@ pub fn should_keep(search: Search, present: Choice, pick: Choice?) -> Bool {
 // cut.
 pub proof fn keeping_does_no_harm(design: Design, search: Search, present: Train, pick: Train) {
   require is_best(design, search, pick)
-  require should_keep(search, judge(design, present), judge(design, pick))
+  require should_keep(design, search, judge(design, present), judge(design, pick))
   claim keeps_clear(design, present.overall(), design.sweeps)
   claim every rival: Train {
     if search.allows(rival) and keeps_clear(design, rival.overall(), design.sweeps) {
@@ -50,7 +57,7 @@ pub proof fn kept_gears_ridge_no_sooner(
   present: Train,
   pick: Train,
 ) {
-  require should_keep(search, judge(design, present), judge(design, pick))
+  require should_keep(design, search, judge(design, present), judge(design, pick))
   claim every sweep in 1..=design.sweeps {
     if position(present.overall(), sweep) == position(present.overall(), 0) {
       any by_then in 1..=sweep {
@@ -63,7 +70,7 @@ pub proof fn kept_gears_ridge_no_sooner(
 // Nobody is told to pay for the ratio that they already have.
 pub proof fn the_best_ratio_is_kept(design: Design, search: Search, present: Train, pick: Train) {
   require is_best(design, search, pick), same_ratio(present.overall(), pick.overall())
-  claim should_keep(search, judge(design, present), judge(design, pick))
+  claim should_keep(design, search, judge(design, present), judge(design, pick))
 
   ranking.only_a_ratio_ties(design, judge(design, present), judge(design, pick))
   if search.turns is some(turns) {

@@ -125,8 +125,8 @@ fn comparison(design: Design, search: Search, present: Train?, pick: Train?) -> 
 
   train = present else return ""
   judged = ranking.judge(design, train)
-  rival = pick else return "\n{report.assessment(search, judged)}"
-  "\n{report.comparison(search, judged, ranking.judge(design, rival))}"
+  rival = pick else return "\n{report.assessment(design, search, judged)}"
+  "\n{report.comparison(design, search, judged, ranking.judge(design, rival))}"
 }
 
 pub proof fn present_only_adds(design: Design, search: Search, top: Top, present: Train) {

@@ -57,8 +57,8 @@ pub fn recommendation(design: Design, pick: Train) -> Text {
   "The best choice is {pick}.\n{details(design, pick)}"
 }
 
-pub fn comparison(search: Search, present: Choice, best: Choice) -> Text {
-  keeps = advice.should_keep(search, present, best)
+pub fn comparison(design: Design, search: Search, present: Choice, best: Choice) -> Text {
+  keeps = advice.should_keep(design, search, present, best)
   "Your gears {present.train} have an evenness of {present.evenness}%, "
     + "and the best choice has {best.evenness}%.\n"
     + turns_and_repeat(present)
@@ -69,8 +69,8 @@ pub fn comparison(search: Search, present: Choice, best: Choice) -> Text {
 }
 
 // Stands in for the comparison if there's no best choice.
-pub fn assessment(search: Search, present: Choice) -> Text {
-  keeps = advice.should_keep(search, present, none)
+pub fn assessment(design: Design, search: Search, present: Choice) -> Text {
+  keeps = advice.should_keep(design, search, present, none)
   "Your gears {present.train} have an evenness of {present.evenness}%.\n"
     + turns_and_repeat(present)
     + if keeps { "Keep your gears.\n" } else { reasons(search, present) }
