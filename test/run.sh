@@ -68,6 +68,14 @@ expect_exit 0 --width 22 --line 0.28 --teeth 10-120 --stages 2
 expect_text "of 19,328,652 gear trains."
 expect_layers 10
 
+# Millions more with a fixed stage, where each pair is tried both ways round. The present train is at
+# the limit, and has a stage that speeds the guide up.
+expect_exit 1 --width 22 --line 0.28 --teeth 10-120 --stages 2 --fixed 40:1 --turns 20-24 \
+  --present 1:999,1000:7,1000:143
+expect_text "Accepted 0 of 3,882,882 gear trains with 20 to 24 turns a sweep."
+expect_text "Yours make 1.000 turns a sweep and repeat at sweep 999999."
+expect_text "Yours are outside 20 to 24 turns a sweep."
+
 # A reader that goes away isn't worth a message, but a full disk is.
 {
   code=0
