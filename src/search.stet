@@ -33,7 +33,9 @@ pub fn stays_in_limit(teeth: ToothCounts, stages: Stages, fixed: FixedStage?) ->
 pub fn Search.tries(self, pair: Stage) -> Bool { @fixed is not none or pair.guide >= pair.spool }
 
 spec fn Search.can_make(self, pair: Stage) -> Bool {
-  @teeth.counts.has(pair.guide) and @teeth.counts.has(pair.spool) and @tries(pair)
+  @teeth.counts.has(pair.guide)
+    and @teeth.counts.has(pair.spool)
+    and (pair.guide >= pair.spool or @fixed is not none)
 }
 
 // Whether the train is made of the designer's gears, and makes turns that are in range. Two pairs
