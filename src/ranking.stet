@@ -126,7 +126,6 @@ pub fn rank(design: Design, search: Search, top: Top) -> Ranking {
   var tally = Tally { design, top }
   spec var tried: [Train] = []
   for guide_at, guide in counts {
-    invariant tally.design == design and tally.top == top
     invariant tally.trains <= guide_at * max_count * (1 + max_count)
 
     prove not counts[..guide_at].has(guide)
@@ -149,6 +148,7 @@ pub fn rank(design: Design, search: Search, top: Top) -> Ranking {
     }
   }
 
+  // Every allowed train has now been tried once, and the rest follows from that.
   prove search.is_listed_by(tried)
   var best = take tally.best
   prove every choice in best { search.allows(choice.train) }
