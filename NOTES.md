@@ -17,10 +17,10 @@
 7. If the gears can make an accepted ratio within the range of `--turns`, the best one is
    recommended as the best choice. No ratio in range is left off the list in favor of a worse one.
    With `--fixed`, no train that's in range and makes at least one turn is missed. Without it, this
-   covers only pairs with the larger count first.
+   rule is only about pairs with the larger count first.
 8. Nothing outside the range of `--turns` is listed, counted or recommended.
-9. A train's verdict, repeats and gaps are those of its overall ratio, whichever way round its stages
-   are, and the same when it's given to `--gears`.
+9. A train's verdict, repeats and gaps are those of its overall ratio, whichever way round its
+   stages are, and the same when it's given to `--gears`.
 10. Every listed train is made of the designer's gears, and never has two chosen pairs where one
     would do.
 11. The evenness, turns and repeat shown for the gears of `--present` are those that their ratio
@@ -52,8 +52,8 @@ Gears:
 - A train has one to three stages, and is judged as the one pair whose counts are the products,
   unreduced. Wherever gears are named, the stages are printed.
 - A stage of `--gears` or `--present` may have either count first. A whole train below one turn a
-  sweep is refused as "less than one turn", even if it's also too large, and so is a `--fixed` stage.
-  No message suggests swapping counts.
+  sweep is refused as "less than one turn", even if it's also too large, and so is a `--fixed`
+  stage. No message suggests swapping counts.
 - With `--fixed`, each chosen pair is tried both ways round, and only the whole train has to make at
   least one turn. A pair and its reverse are counted as two.
 - A tooth count is a size and not a single gear, so a train can use it any number of times. Giving
@@ -83,10 +83,10 @@ The present gears:
 - They're kept if they're accepted, in the range of `--turns`, and no more than 2.0 points less even
   than the best choice. The figures are compared as they're printed, so 39.1% is kept against 41.1%.
   Rule 14 is the one exception, and no line gives it as a reason.
-- If there's no best choice, they're kept if they're accepted and in range. Otherwise the reasons end
-  the output. The exit code is 1 either way.
-- Their repeat and the best choice's are always shown, but one after the chosen sweeps doesn't change
-  the advice.
+- If there's no best choice, they're kept if they're accepted and in range. Otherwise the reasons
+  end the output. The exit code is 1 either way.
+- Their repeat and the best choice's are always shown, but one after the chosen sweeps doesn't
+  change the advice.
 - They needn't have the stage that `--fixed` gives, or keep to `--stages`.
 
 Options:

@@ -107,7 +107,8 @@ could build a larger train is refused, so two stages take gears of up to 1,000 t
 
 Every pair is tried, so 1,000 tooth counts take about 0.1 s, and 10,000 about 6 s. A million would
 take a day or so. With two stages, `--teeth 10-120` takes about 0.1 s with `--turns 20-24`, and 3 s
-with no range. Twice as many counts take 16 times as long, so all 1,000 would take hours.
+with no range. Twice as many counts take 16 times as long, so all 1,000 would take hours. Trying
+pairs both ways round takes longer too: 10-120 with `--fixed 8:1` and no range takes about 11 s.
 
 It exits with 0 if a ratio is accepted, 1 if none is or none is in range, 2 for a wrong option, 3 if
 the output can't be written, and 141 if its reader goes away.
@@ -151,19 +152,24 @@ Proved, for all the gears and spools that the command takes:
   keep the clearance all the way around the spool, both out and back, and a rejected ratio's break
   it somewhere.
 - **The search.** A train is listed, counted or recommended as the best only if it's made of your
-  tooth counts, keeps to `--fixed` and `--stages`, and is in the range of `--turns`. Every such
-  train is counted once, and the number that are accepted is right. A search is found too large if,
-  and only if, it could build a train over the limit.
-- **Ranking.** The list is in the order given above. Every ratio in range is listed once, unless the
-  list is full of better ones. It's shown with its smallest gears, so never with two chosen pairs
-  where one would do. A train is judged by its overall ratio, in the list and with `--gears`.
-- **The best choice.** It keeps the clearance, and no other accepted train in range is more even, to
-  the 0.1% that's printed. There is one whenever a train in range is accepted. Otherwise you're told
-  which it is: that no gears make those turns, or that no ratio keeps the clearance.
-- **Your present gears.** Both figures are the lowest evenness over the chosen sweeps, just as the
-  list would give it. You're told to keep your gears if, and only if, they keep the clearance, are
-  in range, and are no more than 2.0 points below the best choice. You're never told to change to
-  the ratio that you have. `--present` changes nothing else in the answer, or the exit code.
+  tooth counts, keeps to `--fixed` and `--stages`, makes at least one turn, and is in the range of
+  `--turns`. Without `--fixed`, each of its pairs has the larger count first. Every such train is
+  counted once, so with `--fixed` none is missed, whichever way round its pairs are. The number that
+  are accepted is right. A search is found too large if, and only if, it could build a train over
+  the limit.
+- **Ranking.** The list is in the order given above. Every ratio of those trains is listed once,
+  unless the list is full of better ones. It's shown with its smallest gears, so never with two
+  chosen pairs where one would do. A train is judged by its overall ratio, in the list and with
+  `--gears`.
+- **The best choice.** It keeps the clearance, and none of those trains that's accepted is more
+  even, to the 0.1% that's printed. There is one whenever one of them is accepted. Otherwise you're
+  told which it is: that no gears make those turns, or that no ratio keeps the clearance.
+- **Your present gears.** Their evenness, turns and repeat, and those of the best choice, are just
+  as the list would give them. You're told that they're rejected, with the right sweep, or outside
+  the range, exactly when that's true. You're told to keep them if, and only if, neither is true,
+  and any best choice is no more than 2.0 points ahead, and they don't repeat both within the chosen
+  sweeps and before it does. You're never told to change to the ratio that you have. `--present`
+  changes nothing else in the answer, or the exit code.
 - **The wording.** The "Accepted:" or "Rejected:" sentence has the right outcome, sweep and
   distance, and says "exactly" only of an exact repeat. The list's evenness, closest, repeat and
   verdict columns are right, and so are "lands at" and evenness in the table of gaps. Turns a sweep
