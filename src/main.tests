@@ -1093,3 +1093,196 @@ test "gears aren't kept if they repeat in the chosen sweeps, and before the best
     expect added_by("61:60", "{search} --sweeps 60").ends_with("Keep your gears.\n")
   })
 }
+
+test "with no clearance and no best choice, gears that repeat are kept" with scenarios {
+  stdout = """
+    Spool 22 mm wide, line 0.28 mm thick, clearance 0 mm, 10 sweeps
+
+    No gears make 6 to 7 turns a sweep.
+
+    Your gears 6:1 have an evenness of 0.0%.
+    Yours make 6.000 turns a sweep and repeat at sweep 1.
+    Keep your gears.
+
+    """
+
+  with_tool(() => {
+    expect run_22("--teeth 12-60 --turns 6-7 --clearance 0 --present 6:1")
+      == CommandResult { exit_code: 1, stdout }
+  })
+}
+
+test "a ratio that's rejected at the last sweep has all of its layers" with scenarios {
+  stdout = """
+    Spool 22.25 mm wide, line 0.25 mm thick, clearance 0.801 mm, 8 sweeps
+
+    Gears 55:21 make 2.619 turns a sweep, or [2; 1, 1, 1, 1, 1, 2].
+    Rejected: sweep 8 lands 0.800 mm from the first pass.
+
+    Repeats, in fractions of a turn (and along the spool):
+    sweep  turns  misses the start by
+        1      3  8/21 (6.400 mm)
+        2      5  5/21 (4.000 mm)
+        3      8  3/21 (2.400 mm)
+        5     13  2/21 (1.600 mm)
+        8     21  1/21 (0.800 mm)
+       21     55  nothing: the pattern repeats exactly
+
+    Gaps between passes as the layers build up:
+    sweep  lands at  evenness  gaps
+        1     13/21     61.5%  1 x 8/21 (6.400 mm) + 1 x 13/21 (10.400 mm)
+        2      5/21     62.5%  1 x 5/21 (4.000 mm) + 2 x 8/21 (6.400 mm)
+        3     18/21     37.5%  1 x 3/21 (2.400 mm) + 2 x 5/21 (4.000 mm) + 1 x 8/21 (6.400 mm)
+        4     10/21     60.0%  2 x 3/21 (2.400 mm) + 3 x 5/21 (4.000 mm)
+        5      2/21     40.0%  1 x 2/21 (1.600 mm) + 3 x 3/21 (2.400 mm) + 2 x 5/21 (4.000 mm)
+        6     15/21     40.0%  2 x 2/21 (1.600 mm) + 4 x 3/21 (2.400 mm) + 1 x 5/21 (4.000 mm)
+        7      7/21     66.6%  3 x 2/21 (1.600 mm) + 5 x 3/21 (2.400 mm)
+        8     20/21     33.3%  1 x 1/21 (0.800 mm) + 4 x 2/21 (1.600 mm) + 4 x 3/21 (2.400 mm)
+
+    """
+
+  with_tool(() => {
+    expect run("--gears 55:21 --sweeps 8 --clearance 0.801")
+      == CommandResult { exit_code: 1, stdout }
+  })
+}
+
+test "three stages are judged as their products, and --top changes nothing" with scenarios {
+  stdout = """
+    Spool 22 mm wide, line 0.28 mm thick, clearance 0.28 mm, 4 sweeps
+
+    Gears 10:20,9:1,5:9 make 2.500 turns a sweep, or [2; 2].
+    Rejected: sweep 2 lands exactly on the first pass.
+
+    Repeats, in fractions of a turn (and along the spool):
+    sweep  turns  misses the start by
+        1      2  90/180 (8.688 mm)
+        2      5  nothing: the pattern repeats exactly
+
+    Gaps between passes as the layers build up:
+    sweep  lands at  evenness  gaps
+        1    90/180    100.0%  2 x 90/180 (8.688 mm)
+        2     0/180      0.0%  1 x 0/180 (0.000 mm) + 2 x 90/180 (8.688 mm)
+    Every later sweep lands on an earlier pass too.
+
+    """
+
+  with_tool(() => {
+    expect run_22("--gears 10:20,9:1,5:9 --sweeps 4 --top 1")
+      == CommandResult { exit_code: 1, stdout }
+  })
+}
+
+test "both reasons come before the advice to change" with scenarios {
+  stdout = """
+    Spool 22.25 mm wide, line 0.25 mm thick, clearance 1.671 mm, 3 sweeps
+
+    Accepted 23 of 36 gear pairs with 1 to 3.291 turns a sweep. Each ratio is listed once, with its smallest gears:
+    rank  gears  turns  evenness   closest  repeat  verdict   continued fraction
+       1  31:24  1.292     41.1%  4.258 mm      24  accepted  [1; 3, 2, 3]
+
+    The best choice is 31:24.
+    Gears 31:24 make 1.292 turns a sweep, or [1; 3, 2, 3].
+    Accepted: the closest passes are 4.258 mm apart.
+
+    Repeats, in fractions of a turn (and along the spool):
+    sweep  turns  misses the start by
+        1      1  7/24 (9.935 mm)
+        3      4  3/24 (4.258 mm)
+        7      9  1/24 (1.419 mm)
+       24     31  nothing: the pattern repeats exactly
+
+    Gaps between passes as the layers build up:
+    sweep  lands at  evenness  gaps
+        1      7/24     41.1%  1 x 7/24 (9.935 mm) + 1 x 17/24 (full width)
+        2     14/24     70.0%  2 x 7/24 (9.935 mm) + 1 x 10/24 (14.193 mm)
+        3     21/24     42.8%  1 x 3/24 (4.258 mm) + 3 x 7/24 (9.935 mm)
+
+    Your gears 79:24 have an evenness of 41.1%, and the best choice has 41.1%.
+    Yours make 3.292 turns a sweep and repeat at sweep 24.
+    The best choice makes 1.292 turns a sweep and repeats at sweep 24.
+    Yours are rejected at sweep 3.
+    Yours are outside 1 to 3.291 turns a sweep.
+    Change to 31:24.
+
+    """
+
+  search = "--teeth 24-27 --teeth 26-31 --sweeps 3 --top 1"
+  with_tool(() => {
+    expect run("{search} --clearance 1.671 --turns 1-3.291 --present 79:24")
+      == CommandResult { stdout }
+  })
+}
+
+test "the best choice is kept with its pairs in the other order" with scenarios {
+  stdout = """
+    Spool 22.25 mm wide, line 0.25 mm thick, clearance 0.25 mm, 4 sweeps
+
+    Accepted 1 of 1 gear train with 1.8 to 1.8 turns a sweep. Each ratio is listed once, with its smallest gears:
+    rank            gears  turns  evenness   closest  repeat  verdict   continued fraction
+       1  1:1,12:20,60:20  1.800     25.0%  4.888 mm       5  accepted  [1; 1, 4]
+
+    The best choice is 1:1,12:20,60:20.
+    Gears 1:1,12:20,60:20 make 1.800 turns a sweep, or [1; 1, 4].
+    Accepted: the closest passes are 4.888 mm apart.
+
+    Repeats, in fractions of a turn (and along the spool):
+    sweep  turns  misses the start by
+        1      2  80/400 (4.888 mm)
+        5      9  nothing: the pattern repeats exactly
+
+    Gaps between passes as the layers build up:
+    sweep  lands at  evenness  gaps
+        1   320/400     25.0%  1 x 80/400 (4.888 mm) + 1 x 320/400 (19.555 mm)
+        2   240/400     33.3%  2 x 80/400 (4.888 mm) + 1 x 240/400 (14.666 mm)
+        3   160/400     50.0%  3 x 80/400 (4.888 mm) + 1 x 160/400 (9.777 mm)
+        4    80/400    100.0%  5 x 80/400 (4.888 mm)
+
+    Your gears 1:1,60:20,12:20 have an evenness of 25.0%, and the best choice has 25.0%.
+    Yours make 1.800 turns a sweep and repeat at sweep 5.
+    The best choice makes 1.800 turns a sweep and repeats at sweep 5.
+    Keep your gears.
+
+    """
+
+  search = "--teeth 12,20,60 --stages 2 --turns 1.8-1.8"
+  with_tool(() => {
+    expect run("{search} --sweeps 4 --fixed 1:1 --present 1:1,60:20,12:20")
+      == CommandResult { stdout }
+  })
+}
+
+test "gears outside --turns aren't kept, even if no others make the turns" with scenarios {
+  stdout = """
+    Spool 22.25 mm wide, line 0.25 mm thick, clearance 0.25 mm, 4 sweeps
+
+    No gears make 1.8 to 1.8 turns a sweep.
+
+    Your gears 55:34 have an evenness of 38.4%.
+    Yours make 1.618 turns a sweep and repeat at sweep 34.
+    Yours are outside 1.8 to 1.8 turns a sweep.
+
+    """
+
+  with_tool(() => {
+    expect run("--teeth 12,20,60 --stages 2 --turns 1.8-1.8 --sweeps 4 --present 55:34")
+      == CommandResult { exit_code: 1, stdout }
+  })
+}
+
+test "a fixed stage and one tooth count make one train" with scenarios {
+  stdout = """
+    Spool 22 mm wide, line 0.28 mm thick, clearance 0.28 mm, 1 sweep
+
+    Accepted 0 of 1 gear train. Each ratio is listed once, with its smallest gears:
+    rank      gears  turns  evenness   closest  repeat  verdict              continued fraction
+       1  8:1,12:12  8.000      0.0%  0.000 mm       1  rejected at sweep 1  [8]
+
+    No ratio keeps the clearance. Try fewer sweeps, less clearance or other gears.
+
+    """
+
+  with_tool(() => {
+    expect run_22("--teeth 12 --fixed 8:1 --sweeps 1") == CommandResult { exit_code: 1, stdout }
+  })
+}
