@@ -1,19 +1,19 @@
-import ./gears { Teeth }
+import ./gears { Stage, Teeth }
 import ./model { FewSweeps, FewTeeth, gears_of }
 
-expect terms(Gears { guide: 415, spool: 93 }) == [4, 2, 6, 7]
-expect terms(Gears { guide: 55, spool: 21 }) == [2, 1, 1, 1, 1, 1, 2]
-expect terms(Gears { guide: 60, spool: 20 }) == [3]
+expect terms(Stage { guide: 415, spool: 93 }) == [4, 2, 6, 7]
+expect terms(Stage { guide: 55, spool: 21 }) == [2, 1, 1, 1, 1, 1, 2]
+expect terms(Stage { guide: 60, spool: 20 }) == [3]
 
-expect repeat(Gears { guide: 50, spool: 20 }) == Approach { sweeps: 2, turns: 5, miss: 0 }
-expect repeat(Gears { guide: 17, spool: 17 }) == Approach { sweeps: 1, turns: 1, miss: 0 }
-expect repeat(Gears { guide: 1_000_000, spool: 999_999 }).sweeps == 999_999
+expect repeat(Stage { guide: 50, spool: 20 }) == Approach { sweeps: 2, turns: 5, miss: 0 }
+expect repeat(Stage { guide: 17, spool: 17 }) == Approach { sweeps: 1, turns: 1, miss: 0 }
+expect repeat(Stage { guide: 1_000_000, spool: 999_999 }).sweeps == 999_999
 
-expect closest_within(Gears { guide: 355, spool: 113 }, 100).now
+expect closest_within(Stage { guide: 355, spool: 113 }, 100).now
   == Approach { sweeps: 7, turns: 22, miss: 1 }
 
 test "the terms fold back into the ratio" (one: Teeth, other: Teeth) {
-  gears = Gears { guide: max(one, other), spool: min(one, other) }
+  gears = Stage { guide: max(one, other), spool: min(one, other) }
   var top = 1, bottom = 0
   for term in reverse terms(gears) { (top, bottom) = (term * top + bottom, top) }
   expect top * gears.spool == bottom * gears.guide
@@ -34,12 +34,12 @@ test "the closest approach is the model's narrowest gap" (
   expect closest_within(gears, sweeps).now.miss == model.gaps(gears, sweeps)[0]
 }
 
-expect near_repeats(Gears { guide: 55, spool: 21 }).map(near => near.sweeps) == [1, 2, 3, 5, 8]
-expect near_repeats(Gears { guide: 55, spool: 21 }).map(near => near.turns) == [3, 5, 8, 13, 21]
-expect near_repeats(Gears { guide: 60, spool: 20 }).is_empty()
+expect near_repeats(Stage { guide: 55, spool: 21 }).map(near => near.sweeps) == [1, 2, 3, 5, 8]
+expect near_repeats(Stage { guide: 55, spool: 21 }).map(near => near.turns) == [3, 5, 8, 13, 21]
+expect near_repeats(Stage { guide: 60, spool: 20 }).is_empty()
 
 // Two and a half turns are as near to three, but only two have been made.
-expect near_repeats(Gears { guide: 50, spool: 20 }) == [Approach { sweeps: 1, turns: 2, miss: 10 }]
+expect near_repeats(Stage { guide: 50, spool: 20 }) == [Approach { sweeps: 1, turns: 2, miss: 10 }]
 
 test "a repeat's turns are those that the model counts" (one: FewTeeth, other: FewTeeth) {
   gears = gears_of(one, other)

@@ -1,4 +1,5 @@
-// A pair of gears, and where it lays the line.
+// Pairs of gears, and where they lay the line. A train has up to three pairs (see train.stet), but
+// lays line as one pair would, so the geometry here and in the other modules is about one.
 //
 // Positions around the spool are counted in teeth of the spool's gear, so they are whole numbers,
 // and one full turn is `spool` teeth.
@@ -12,9 +13,9 @@ pub type Sweeps = Int where 1 <= it <= max_count, "has to be from 1 to 1000000"
 // Two gears of a train. If the guide's is the smaller, the stage speeds the guide up.
 pub data Stage { guide: Teeth, spool: Teeth }
 
-// The one pair that a whole train is judged as. The spool turns guide / spool times while the guide
-// sweeps there and back once.
-pub data Gears { guide: Teeth, spool: Teeth } where guide >= spool
+// A pair that could drive the guide by itself, as a fixed stage could, or the one pair that a whole
+// train is judged as. The spool turns guide / spool times while the guide sweeps there and back.
+pub type Gears = Stage where it.guide >= it.spool, "makes less than one turn a sweep"
 
 // Where the line is after this many sweeps. That's where the pass with this number begins.
 pub spec fn position(gears: Gears, pass: Int) -> Int { (pass * gears.guide) % gears.spool }

@@ -1,3 +1,4 @@
+import ./gears { Stage }
 import ./model { FewSweeps, FewTeeth, gears_of }
 
 // The guide travels 22 mm each way, so with 55 teeth it moves 0.8 mm for each.
@@ -5,10 +6,10 @@ fn design(clearance: Length, sweeps: Sweeps) -> Design {
   Design { width: 22.25, line: 0.25, clearance, sweeps }
 }
 
-const golden = Gears { guide: 55, spool: 21 }
+const golden = Stage { guide: 55, spool: 21 }
 
 expect design(1, 1).along_spool(golden, 3) == 2.4
-expect design(1, 1).along_spool(Gears { guide: 3, spool: 2 }, 1) == 14.666
+expect design(1, 1).along_spool(Stage { guide: 3, spool: 2 }, 1) == 14.666
 
 test "a gap of exactly the clearance is allowed" {
   expect first_clash(design(0.8, 20), golden) is none
@@ -21,17 +22,17 @@ test "the last of the chosen sweeps counts" {
 }
 
 test "a pass that falls just short of a whole turn is as close as one just past it" {
-  expect first_clash(design(1, 5), Gears { guide: 99, spool: 50 }) == 1
-  expect first_clash(design(1, 5), Gears { guide: 101, spool: 50 }) == 1
+  expect first_clash(design(1, 5), Stage { guide: 99, spool: 50 }) == 1
+  expect first_clash(design(1, 5), Stage { guide: 101, spool: 50 }) == 1
 }
 
 test "a clearance of 0 rejects nothing" {
-  expect first_clash(design(0, 1_000_000), Gears { guide: 40, spool: 20 }) is none
+  expect first_clash(design(0, 1_000_000), Stage { guide: 40, spool: 20 }) is none
 }
 
 test "the largest numbers don't overflow" {
   widest = Design { width: 1_000_000, line: 0.001, clearance: 1.999, sweeps: 1_000_000 }
-  expect first_clash(widest, Gears { guide: 1_000_000, spool: 999_999 }) == 999_999
+  expect first_clash(widest, Stage { guide: 1_000_000, spool: 999_999 }) == 999_999
 }
 
 test "the first clash is the model's" (

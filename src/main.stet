@@ -3,11 +3,11 @@ import io
 import ./advice
 import ./fraction
 import ./gaps { Percent, lowest_evenness }
-import ./gears { Sweeps }
+import ./gears { Gears, Sweeps }
 import ./lay { Design, Length }
 import ./ranking { Top }
 import ./report
-import ./search { FixedStage, Search, Stages, stays_in_limit }
+import ./search { Search, Stages, stays_in_limit }
 import ./tooth_counts { ToothCounts }
 import ./train { Train }
 import ./turns { TurnsRange }
@@ -19,7 +19,7 @@ data Options {
   teeth: List<ToothCounts>,  // the available tooth counts, such as 12-20,34,55
   gears: Train?,  // one train to examine in place of --teeth, such as 55:21 or 51:12,59:13
   stages: Stages?,  // the most pairs to choose from --teeth, 1 or 2 (1 by default)
-  fixed: FixedStage?,  // a stage that the reel already has, such as a worm of 8:1
+  fixed: Gears?,  // a stage that the reel already has, such as a worm of 8:1
   turns: TurnsRange?,  // keep only gears that make this many turns a sweep, such as 18-20
   present: Train?,  // the whole train that the reel has now, to compare with the best choice
   clearance: Length?,  // the least distance between the centers of passes (--line by default)

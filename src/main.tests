@@ -1,8 +1,8 @@
 // These tests run the real main on a simulated machine.
 import server/scenarios { CommandResult, run_command }
-import ./gears { Teeth }
+import ./gears { Stage, Teeth }
 import ./lay { Millimeters }
-import ./model { FewSweeps, FewTeeth, Request, SmallGear, SmallTop, TinyGear, stage_of }
+import ./model { FewSweeps, FewTeeth, Request, SmallGear, SmallTop, TinyGear, gears_of }
 import ./model_report
 
 fn with_tool(scene: fn()) { scenarios.run(main, autostart: false, scene) }
@@ -215,7 +215,7 @@ fn Asked.options(self) -> Text {
   text
 }
 
-fn expect_report_of_train(asked: Asked, stages: [model.Stage]) {
+fn expect_report_of_train(asked: Asked, stages: [Stage]) {
   expect run_command("{asked.options()} --gears {model.name(stages)}") == CommandResult {
     exit_code: if model.first_clash(asked.design(), model.overall(stages)) is none { 0 } else { 1 },
     stdout: model_report.of_train(asked.design(), stages),
@@ -251,16 +251,16 @@ fn expect_report(asked: Asked, options: Str, request: Request, top: SmallTop?) {
 
 test "a pair's whole report is the model's" (asked: Asked, one: FewTeeth, other: FewTeeth)
     with scenarios {
-  with_tool(() => expect_report_of_train(asked, [stage_of(one, other)]))
+  with_tool(() => expect_report_of_train(asked, [gears_of(one, other)]))
 }
 
 // Stages that make less than one turn have to be refused. They're then turned around, so that every
 // draw gives a train to go on with.
-fn usable(stages: [model.Stage]) -> List<model.Stage> {
+fn usable(stages: [Stage]) -> List<Stage> {
   if model.makes_a_turn(stages) { return copy stages }
   expect run("--gears {model.name(stages)}") == too_few_turns("--gears")
   expect run("--teeth 21,55 --present {model.name(stages)}") == too_few_turns("--present")
-  stages.map(stage => model.Stage { guide: stage.spool, spool: stage.guide })
+  stages.map(stage => Stage { guide: stage.spool, spool: stage.guide })
 }
 
 test "a train's whole report is the model's, whichever way round its stages are" (
@@ -310,7 +310,7 @@ test "ten ratios are listed unless --top is given, with the rejected ones last" 
 
 test "a long table of repeats is the model's" with scenarios {
   asked = Asked { line: 25, spare: 2200, clearance: none, sweeps: 40 }
-  with_tool(() => expect_report_of_train(asked, [model.Stage { guide: 1597, spool: 610 }]))
+  with_tool(() => expect_report_of_train(asked, [Stage { guide: 1597, spool: 610 }]))
 }
 
 test "large counts of pairs have commas" with scenarios {
@@ -416,7 +416,7 @@ test "the report of a range is the model's" (
   top: SmallTop?,
 ) with scenarios {
   counts = Set.of(given.map(count => Teeth(count))).keys()
-  request = Request { counts, fixed: worm.map(((one, other)) => stage_of(one, other)) }
+  request = Request { counts, fixed: worm.map(((one, other)) => gears_of(one, other)) }
   with_tool(() => expect_report_of_request(asked, narrowed(request, ends), top))
 }
 
@@ -593,7 +593,7 @@ test "the report of two stages is the model's" (
   top: SmallTop?,
 ) with scenarios {
   counts = Set.of(given.map(count => Teeth(count))).keys()
-  whole = Request { counts, stages: 2, fixed: worm.map(((one, other)) => stage_of(one, other)) }
+  whole = Request { counts, stages: 2, fixed: worm.map(((one, other)) => gears_of(one, other)) }
   request = if ends is some(both) { narrowed(whole, both) } else { whole }
   with_tool(() => expect_report_of_request(asked, request, top))
 }
@@ -759,7 +759,7 @@ test "the report with a present pair is the model's" (
   top: SmallTop?,
 ) with scenarios {
   counts = Set.of(given.map(count => Teeth(count))).keys()
-  request = Request { counts, present: [stage_of(one, other)] }
+  request = Request { counts, present: [gears_of(one, other)] }
   with_tool(() => expect_report_of_request(asked, request, top))
 }
 
@@ -775,7 +775,7 @@ test "the report with a present train and a range is the model's" (
 ) with scenarios {
   request = Request {
     counts: Set.of(given.map(count => Teeth(count))).keys(),
-    fixed: worm.map(((one, other)) => stage_of(one, other)),
+    fixed: worm.map(((one, other)) => gears_of(one, other)),
   }
 
   with_tool(() => {
@@ -791,7 +791,7 @@ test "the advice is the model's, on a spool where gears can pass" with scenarios
   with_tool(() => {
     for turns in ranges {
       for (guide, spool) in [(1, 1), (5, 4), (7, 5), (9, 7), (11, 9), (21, 13), (55, 21)] {
-        present = [model.Stage { guide, spool }]
+        present = [Stage { guide, spool }]
         expect_report_of_request(asked, Request { counts: [5, 7, 8, 9], turns, present }, 1)
       }
     }

@@ -1,6 +1,6 @@
 // A slow, plain model for the tests. It turns the gears a tooth at a time, and knows nothing of
 // continued fractions.
-import ./gears { Gears, Teeth }
+import ./gears { Gears, Stage, Teeth }
 import ./lay { Design, Millimeters }
 
 pub type FewTeeth = Int where 1 <= it <= 120
@@ -10,19 +10,11 @@ pub type TinyGear = Int where 1 <= it <= 9
 pub type SmallTop = Int where 1 <= it <= 12
 
 pub fn gears_of(one: FewTeeth, other: FewTeeth) -> Gears {
-  Gears { guide: max(one, other), spool: min(one, other) }
+  Stage { guide: max(one, other), spool: min(one, other) }
 }
-
-// Either count may be the larger.
-pub data Stage { guide: Teeth, spool: Teeth }
 
 pub fn stages_of(counts: [(TinyGear, TinyGear)]) -> List<Stage> {
   counts.map(((guide, spool)) => Stage { guide, spool })
-}
-
-// A stage that makes at least one turn by itself.
-pub fn stage_of(one: FewTeeth, other: FewTeeth) -> Stage {
-  Stage { guide: max(one, other), spool: min(one, other) }
 }
 
 fn products(stages: [Stage]) -> (Int, Int) {
@@ -39,7 +31,7 @@ pub fn makes_a_turn(stages: [Stage]) -> Bool {
 // A train is judged as the one pair whose counts are the products.
 pub fn overall(stages: [Stage]) -> Gears {
   (guide, spool) = products(stages)
-  Gears { guide, spool }
+  Stage { guide, spool }
 }
 
 pub fn name(stages: [Stage]) -> Text {

@@ -1,8 +1,8 @@
 // What the command should print, worked out from the model alone.
 import unicode
-import ./gears { Gears }
+import ./gears { Gears, Stage }
 import ./lay { Design }
-import ./model { Request, Stage }
+import ./model { Request }
 
 pub fn of_train(design: Design, stages: [Stage]) -> Text {
   heading(design) + details(design, stages)

@@ -1,12 +1,13 @@
+import ./gears { Stage }
 import ./model { FewSweeps, FewTeeth, gears_of }
 import ./tooth_counts { ToothCounts }
 
-expect expansion(Gears { guide: 60, spool: 20 }) == "[3]"
-expect expansion(Gears { guide: 415, spool: 93 }) == "[4; 2, 6, 7]"
-expect turns_per_sweep(Gears { guide: 5, spool: 3 }) == 1.667
-expect turns_per_sweep(Gears { guide: 17, spool: 16 }) == 1.063  // It's 1.0625.
+expect expansion(Stage { guide: 60, spool: 20 }) == "[3]"
+expect expansion(Stage { guide: 415, spool: 93 }) == "[4; 2, 6, 7]"
+expect turns_per_sweep(Stage { guide: 5, spool: 3 }) == 1.667
+expect turns_per_sweep(Stage { guide: 17, spool: 16 }) == 1.063  // It's 1.0625.
 
-const golden = Gears { guide: 55, spool: 21 }
+const golden = Stage { guide: 55, spool: 21 }
 
 // Sweep 3 misses the start by 2.4 mm, and sweep 8 by 0.8 mm.
 const roomy = Design { width: 22.25, line: 0.25, clearance: 3, sweeps: 10 }
@@ -17,7 +18,7 @@ test "a rejection gives the distance at the sweep that it names" {
 
 test "a miss that rounds down to nothing isn't called exact" {
   design = Design { width: 20, line: 0.2, clearance: 0.2, sweeps: 10 }
-  expect verdict(design, Gears { guide: 100_001, spool: 100_000 })
+  expect verdict(design, Stage { guide: 100_001, spool: 100_000 })
     == "Rejected: sweep 1 lands 0.000 mm from the first pass."
 }
 
@@ -29,7 +30,7 @@ test "a rejected ratio's closest passes are those of all the chosen sweeps" {
 }
 
 test "a gap isn't given a length that's more than the spool's width" {
-  row = layer(roomy, Gears { guide: 35, spool: 34 }, 1)
+  row = layer(roomy, Stage { guide: 35, spool: 34 }, 1)
   expect row[3] == "1 x 1/34 (1.257 mm) + 1 x 33/34 (full width)"
 }
 
@@ -101,8 +102,8 @@ test "the printed gaps are the real ones for gears of any size" (gears: Gears, s
 }
 
 test "the printed gaps are the real ones after very many sweeps" {
-  expect prints_the_real_gaps(Gears { guide: 832_040, spool: 514_229 }, 300_000)
-  expect prints_the_real_gaps(Gears { guide: 1_000_000, spool: 999_999 }, 1_000_000)
+  expect prints_the_real_gaps(Stage { guide: 832_040, spool: 514_229 }, 300_000)
+  expect prints_the_real_gaps(Stage { guide: 1_000_000, spool: 999_999 }, 1_000_000)
 }
 
 // The sweep and the turns in each row of the table of repeats.
@@ -119,7 +120,7 @@ test "the printed repeat is the ratio in lowest terms, for gears of any size" (g
 }
 
 test "the longest continued fraction is printed in full, with all of its repeats" {
-  gears = Gears { guide: 832_040, spool: 514_229 }
+  gears = Stage { guide: 832_040, spool: 514_229 }
   expect expansion(gears) == "[1; {"1, ".repeat(26)}2]"
 
   // Each near repeat is at a Fibonacci number of sweeps, after the next one's number of turns.

@@ -1,5 +1,5 @@
 // Which gear trains the designer wants tried.
-import ./gears { Stage, Teeth, max_count }
+import ./gears { Gears, Stage, Teeth, max_count }
 import ./tooth_counts { ToothCounts }
 import ./train { Gearing, Train }
 import ./turns { TurnsRange }
@@ -7,17 +7,15 @@ import ./turns { TurnsRange }
 // The most pairs that are chosen for one train.
 pub type Stages = Int where 1 <= it <= 2, "has to be 1 or 2"
 
-pub type FixedStage = Stage where it.guide >= it.spool, "makes less than one turn a sweep"
-
 pub data Search {
   teeth: ToothCounts,
   stages: Stages = 1,
-  fixed: FixedStage? = none,
+  fixed: Gears? = none,
   turns: TurnsRange? = none,
 } where stays_in_limit(teeth, stages, fixed)
 
 // Whether the guide counts of every train that could be built multiply to no more than the limit.
-pub fn stays_in_limit(teeth: ToothCounts, stages: Stages, fixed: FixedStage?) -> Bool {
+pub fn stays_in_limit(teeth: ToothCounts, stages: Stages, fixed: Gears?) -> Bool {
   claim result == every one in teeth.counts {
     spec so_far = (fixed?.guide else 1) * one
     so_far <= max_count

@@ -18,7 +18,7 @@ fn Gearing.spool_product(self) -> Int {
 }
 
 // The one pair that the train is judged as. It isn't reduced, so gaps are counted in its teeth.
-pub fn Train.overall(self) -> Gears { Gears { guide: @guide_product(), spool: @spool_product() } }
+pub fn Train.overall(self) -> Gears { Stage { guide: @guide_product(), spool: @spool_product() } }
 
 // The tooth counts, as they're read from left to right.
 spec fn Train.counts(self) -> [Int] {
