@@ -133,7 +133,8 @@ pub fn rank(design: Design, search: Search, top: Top) -> Ranking {
       invariant every train: Train {
         times_in(tried, train) == Int(
           search.allows(train)
-            and is_among(train.first, counts[..guide_at], guide, counts[..spool_at])
+            and search.chosen(train) is some((first, _))
+            and is_among(first, counts[..guide_at], guide, counts[..spool_at])
         )
       }
 

@@ -1,6 +1,7 @@
 import ./gears { Teeth }
 import ./model { FewSweeps, Request, SmallGear, SmallTop }
 import ./tooth_counts { ToothCounts }
+import ./train { Gearing }
 import ./turns { TurnsRange }
 
 fn design(clearance: lay.Length, sweeps: Sweeps) -> Design {
@@ -68,6 +69,12 @@ test "fewer teeth in all count for more than a smaller first gear" {
 test "of trains with as many teeth, the smallest from the left is shown" {
   expect shown([2, 5, 9, 11], "9.9") == ["9:2,11:5"]
   expect shown([2, 5, 9], "8.1") == ["9:2,9:5"]
+}
+
+test "a train that's found equals the same train when it's read" {
+  search = Search { ..among([14, 17]), fixed: Stage { guide: 8, spool: 1 } }
+  found = rank(design(0.25, 10), search, 10).best.map(choice => choice.train)
+  expect found.any(train => Gearing.read("8:1,14:17") == train)
 }
 
 test "every ratio of two stages is shown with the model's train" {

@@ -36,17 +36,28 @@ spec fn Search.can_make(self, pair: Stage) -> Bool {
     and (pair.guide >= pair.spool or @fixed is not none)
 }
 
+// The one or two pairs that follow any fixed stage, or none if the train isn't of that form. This
+// undoes `gearing`, but doesn't call it, so that a slip there can't change the claims too.
+pub spec fn Search.chosen(self, train: Train) -> (Stage, Stage?)? {
+  if @fixed is some(fixed) {
+    if train.first == fixed and train.second is some(pair) { return (pair, train.third) }
+  } else if train.third is none {
+    return (train.first, train.second)
+  }
+
+  none
+}
+
 // Whether the train is made of the designer's gears, and makes turns that are in range. Two pairs
 // in either order are one train, so only the order that's printed is allowed.
 pub spec fn Search.allows(self, train: Train) -> Bool {
-  train.fixed == @fixed
-    and @can_make(train.first)
+  (one, other) = @chosen(train) else return false
+  @can_make(one)
     and (if @turns is some(turns) { turns.has(train.overall()) })
-    and if train.second is some(second) {
+    and if other is some(pair) {
       @stages == 2
-        and @can_make(second)
-        and (train.first.guide < second.guide
-          or (train.first.guide == second.guide and train.first.spool <= second.spool))
+        and @can_make(pair)
+        and (one.guide < pair.guide or (one.guide == pair.guide and one.spool <= pair.spool))
     }
 }
 
@@ -75,9 +86,9 @@ pub proof fn no_train_is_missed(search: Search, fixed: Stage, one: Stage, other:
 
   // The train has the two pairs in the order that's printed.
   if other is some(pair) and (pair.guide, pair.spool) < (one.guide, one.spool) {
-    prove search.allows(Gearing { fixed, first: pair, second: one })
+    prove search.allows(Gearing { first: fixed, second: pair, third: one })
   } else {
-    prove search.allows(Gearing { fixed, first: one, second: other })
+    prove search.allows(Gearing { first: fixed, second: one, third: other })
   }
 }
 
@@ -99,14 +110,14 @@ pub spec fn is_among(pair: Stage, guides: [Teeth], next_guide: Teeth, spools: [T
 pub fn Search.trains_from(self, first: Stage) -> List<Train> {
   proved require @can_make(first)
   claim every train: Train {
-    times_in(result, train) == Int(@allows(train) and train.first == first)
+    times_in(result, train) == Int(@allows(train) and @chosen(train)?.0 == first)
   }
 
   claim result.size <= 1 + max_count
   claim never panics
 
   var trains = List<Train>()
-  if @wanted(Gearing { fixed: @fixed, first }) is some(alone) { trains.push(alone) }
+  if @wanted(@gearing(first, none)) is some(alone) { trains.push(alone) }
   if @stages == 1 { return trains }
 
   counts = @teeth.counts
@@ -116,8 +127,10 @@ pub fn Search.trains_from(self, first: Stage) -> List<Train> {
     invariant every train: Train {
       times_in(trains, train) == Int(
         @allows(train)
-          and train.first == first
-          and (if train.second is some(second) { counts[..guide_at].has(second.guide) })
+          and @chosen(train)?.0 == first
+          and (if @chosen(train) is some((_, some(second))) {
+            counts[..guide_at].has(second.guide)
+          })
       )
     }
 
@@ -128,8 +141,8 @@ pub fn Search.trains_from(self, first: Stage) -> List<Train> {
       invariant every train: Train {
         times_in(trains, train) == Int(
           @allows(train)
-            and train.first == first
-            and (if train.second is some(second) {
+            and @chosen(train)?.0 == first
+            and (if @chosen(train) is some((_, some(second))) {
               is_among(second, counts[..guide_at], guide, counts[..spool_at])
             })
         )
@@ -138,13 +151,17 @@ pub fn Search.trains_from(self, first: Stage) -> List<Train> {
       prove not counts[..spool_at].has(spool)
       pair = Stage { guide, spool }
       if not @tries(pair) or (guide == first.guide and spool < first.spool) { continue }
-      if @wanted(Gearing { fixed: @fixed, first, second: pair }) is some(train) {
-        trains.push(train)
-      }
+      if @wanted(@gearing(first, pair)) is some(train) { trains.push(train) }
     }
   }
 
   trains
+}
+
+// The chosen pairs, after any fixed stage.
+fn Search.gearing(self, one: Stage, other: Stage?) -> Gearing {
+  fixed = @fixed else return Gearing { first: one, second: other }
+  Gearing { first: fixed, second: one, third: other }
 }
 
 // The gearing as a train, if it makes at least one turn and is in range.

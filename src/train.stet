@@ -1,8 +1,10 @@
 // One to three pairs of gears in a row, which lay line as a single pair would.
 import ./gears { Gears, Stage, max_count }
 
-// The stages, in order. A search chooses `first` and `second`, after any that the reel already has.
-pub data Gearing { fixed: Stage? = none, first: Stage, second: Stage? = none }
+// The stages, in order. It doesn't record which were fixed and which were chosen, so a train has
+// the same value whether it's read or found.
+pub data Gearing { first: Stage, second: Stage? = none, third: Stage? = none }
+  where second is not none or third is none
 
 // Gearing that can be judged. The rules are about the whole, so a stage can be either way round.
 pub type Train = Gearing
@@ -10,11 +12,11 @@ pub type Train = Gearing
     it.guide_product() <= max_count, "has guide counts that multiply to more than 1000000"
 
 fn Gearing.guide_product(self) -> Int {
-  (@fixed?.guide else 1) * @first.guide * (@second?.guide else 1)
+  @first.guide * (@second?.guide else 1) * (@third?.guide else 1)
 }
 
 fn Gearing.spool_product(self) -> Int {
-  (@fixed?.spool else 1) * @first.spool * (@second?.spool else 1)
+  @first.spool * (@second?.spool else 1) * (@third?.spool else 1)
 }
 
 // The one pair that the train is judged as. It isn't reduced, so gaps are counted in its teeth.
@@ -22,7 +24,7 @@ pub fn Train.overall(self) -> Gears { Stage { guide: @guide_product(), spool: @s
 
 // The tooth counts, as they're read from left to right.
 spec fn Train.counts(self) -> [Int] {
-  pair_counts(@fixed) + pair_counts(@first) + pair_counts(@second)
+  pair_counts(@first) + pair_counts(@second) + pair_counts(@third)
 }
 
 spec fn pair_counts(stage: Stage?) -> [Int] {
@@ -41,29 +43,29 @@ pub spec fn is_simpler(one: Train, other: Train) -> Bool {
 }
 
 pub proof fn simpler_has_less_bulk(one: Train, other: Train) {
-  require one.fixed == other.fixed
   claim if is_simpler(one, other) { one.bulk() < other.bulk() }
 }
 
-pub type Bulk = (Bool, Int, Int, Int, Int)
+// The number of stages, the teeth in all, and then each stage's counts. A long list sorts millions
+// of these, so they're kept small.
+pub type Bulk = (u32, u32, (u32, u32), (u32, u32), (u32, u32))
 
-// Of two trains from one search that make the same ratio, the one with the lower bulk is shown.
-// They have the same fixed stage, so that's left out.
+// Of two trains that make the same ratio, the one with the lower bulk is shown. `is_simpler` states
+// that order separately, so that a slip here can't change the claims too.
 pub fn Train.bulk(self) -> Bulk {
-  (guide, spool) = (@second?.guide else 0, @second?.spool else 0)
-  (
-    @second is not none,
-    @first.guide + @first.spool + guide + spool,
-    @first.guide,
-    @first.spool,
-    guide,
-  )
+  (first, second, third) = (bulk_of(@first), bulk_of(@second), bulk_of(@third))
+  stages = 1 + u32(@second is not none) + u32(@third is not none)
+  teeth = first.0 + first.1 + second.0 + second.1 + third.0 + third.1
+  (stages, teeth, first, second, third)
 }
+
+fn bulk_of(stage: Stage?) -> (u32, u32) { (u32(stage?.guide else 0), u32(stage?.spool else 0)) }
 
 pub Gearing is Shown {
   fn text(self) -> Text {
-    var text = if @fixed is some(fixed) { "{fixed},{@first}" } else { "{@first}" }
+    var text = "{@first}"
     if @second is some(second) { text.add(",{second}") }
+    if @third is some(third) { text.add(",{third}") }
     text
   }
 }
@@ -78,7 +80,7 @@ pub Gearing is FromText {
     match stages {
       [first] => Gearing { first }
       [first, second] => Gearing { first, second }
-      [fixed, first, second] => Gearing { fixed, first, second }
+      [first, second, third] => Gearing { first, second, third }
       else => none
     }
   }

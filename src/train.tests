@@ -28,7 +28,15 @@ test "the stages are printed in the order given" {
 test "a train reads back with the same stages and ratio" (train: Train) {
   gearing = Gearing.read("{train}") else panic("a printed train can be read")
   again = Train.of(gearing) else panic("it keeps to the limits")
-  expect "{again}" == "{train}" and again.overall() == train.overall()
+  expect again == train
+}
+
+fn read_bulk(text: Str) -> Bulk? { (try Train.of(try Gearing.read(text))).bulk() }
+
+test "any two trains are ordered by their stages, then their teeth, then from the left" {
+  rising =
+    ["60:20", "9:1,1:3", "6:1,4:8", "8:4,3:4", "2:1,3:1,1:2", "3:1,2:1,1:2"].filter_map(read_bulk)
+  expect rising.size == 6 and every at in 1..6 { rising[at - 1] < rising[at] }
 }
 
 test "no text makes the reader panic" (text: Str) { _ = Gearing.read(text) }

@@ -104,9 +104,7 @@ proof fn gets_its_due(design: Design, best: [Choice], top: Int, train: Train) {
   spec rival = judge(design, train)
 
   require is_in_order(best), best.size <= top, is_accounted_for(best, top, rival)
-  require every choice in best {
-    is_judged_fairly(design, choice) and choice.train.fixed == train.fixed
-  }
+  require every choice in best { is_judged_fairly(design, choice) }
 
   claim has_its_due(design, best, top, train)
 
