@@ -15,11 +15,11 @@ const margin: Percent = 2.0
 pub spec fn is_good_enough(design: Design, search: Search, present: Train, pick: Train?) -> Bool {
   keeps_clear(design, present.overall(), design.sweeps)
     and (if search.turns is some(turns) { turns.has(present.overall()) })
-    and if pick is some(best) {
+    and if pick is some(picked) {
       repeat = fraction.repeat(present.overall()).sweeps
-      (repeat > design.sweeps or repeat >= fraction.repeat(best.overall()).sweeps)
+      (repeat > design.sweeps or repeat >= fraction.repeat(picked.overall()).sweeps)
         and lowest_evenness(present.overall(), design.sweeps) + 20
-          >= lowest_evenness(best.overall(), design.sweeps)
+          >= lowest_evenness(picked.overall(), design.sweeps)
     }
 }
 
@@ -27,12 +27,12 @@ pub spec fn is_good_enough(design: Design, search: Search, present: Train, pick:
 // range. If there's no best choice, that's enough.
 pub fn should_keep(design: Design, search: Search, present: Choice, pick: Choice?) -> Bool {
   if present.clash is not none or not search.is_in_range(present.train) { return false }
-  best = pick else return true
+  picked = pick else return true
 
   // With no clearance, gears that repeat are accepted, and have 0.0% however soon they do it.
   repeat = present.repeat.sweeps
-  if repeat <= design.sweeps and repeat < best.repeat.sweeps { return false }
-  best.evenness - present.evenness <= margin
+  if repeat <= design.sweeps and repeat < picked.repeat.sweeps { return false }
+  picked.evenness - present.evenness <= margin
 }
 
 // Nobody is told to keep gears that lay line too close, or that are far worse than some they could
@@ -86,7 +86,7 @@ pub proof fn evenness_is_as_listed(
   listed: Choice,
   present: Train,
 ) {
-  require ranking.rank(design, search, top).best.has(listed)
+  require ranking.rank(design, search, top).shortlist.has(listed)
   require same_ratio(listed.gears, present.overall())
   claim listed.evenness.units == lowest_evenness(present.overall(), design.sweeps)
 

@@ -73,7 +73,7 @@ fn choose(design: Design, search: Search, top: Top, present: Train?) -> Answer {
 
   ranked = ranking.rank(design, search, top)
   added = comparison(design, search, present, ranked.pick())
-  if ranked.best.is_empty() and search.turns is some(turns) {
+  if ranked.shortlist.is_empty() and search.turns is some(turns) {
     return Answer { text: report.none_in_range(turns) + added, exit: :rejected }
   }
 
@@ -103,16 +103,16 @@ fn comparison(design: Design, search: Search, present: Train?, pick: Train?) -> 
     }
 
     spec keeps = advice.is_good_enough(design, search, train, pick)
-    if pick is some(chosen) {
-      spec best = Percent.units(lowest_evenness(chosen.overall(), design.sweeps))
+    if pick is some(picked) {
+      spec theirs = Percent.units(lowest_evenness(picked.overall(), design.sweeps))
       result
-        == "\nYour gears {train} have an evenness of {mine}%, and the best choice has {best}%.\n"
+        == "\nYour gears {train} have an evenness of {mine}%, and the best choice has {theirs}%.\n"
           + yours
-          + "The best choice makes {report.turns_per_sweep(chosen.overall())} turns a sweep "
-          + "and repeats at sweep {fraction.repeat(chosen.overall()).sweeps}.\n"
+          + "The best choice makes {report.turns_per_sweep(picked.overall())} turns a sweep "
+          + "and repeats at sweep {fraction.repeat(picked.overall()).sweeps}.\n"
           + rejected
           + outside
-          + if keeps { "Keep your gears.\n" } else { "Change to {chosen}.\n" }
+          + if keeps { "Keep your gears.\n" } else { "Change to {picked}.\n" }
     } else {
       result
         == "\nYour gears {train} have an evenness of {mine}%.\n"
@@ -125,8 +125,8 @@ fn comparison(design: Design, search: Search, present: Train?, pick: Train?) -> 
 
   train = present else return ""
   judged = ranking.judge(design, train)
-  rival = pick else return "\n{report.assessment(design, search, judged)}"
-  "\n{report.comparison(design, search, judged, ranking.judge(design, rival))}"
+  picked = pick else return "\n{report.assessment(design, search, judged)}"
+  "\n{report.comparison(design, search, judged, ranking.judge(design, picked))}"
 }
 
 pub proof fn present_only_adds(design: Design, search: Search, top: Top, present: Train) {

@@ -688,20 +688,20 @@ test "the comparison follows the details of the best choice" with scenarios {
 // A train's evenness, turns a sweep and repeat.
 type Figures = (Text, Text, Int)
 
-const small_best: Figures = ("41.1%", "1.292", 24)
+const small_pick: Figures = ("41.1%", "1.292", 24)
 
-fn advised(present: Str, mine: Figures, best: Figures, ending: Str) -> Text {
-  "\nYour gears {present} have an evenness of {mine.0}, and the best choice has {best.0}.\n"
+fn advised(present: Str, mine: Figures, pick: Figures, ending: Str) -> Text {
+  "\nYour gears {present} have an evenness of {mine.0}, and the best choice has {pick.0}.\n"
     + "Yours make {mine.1} turns a sweep and repeat at sweep {mine.2}.\n"
-    + "The best choice makes {best.1} turns a sweep and repeats at sweep {best.2}.\n{ending}\n"
+    + "The best choice makes {pick.1} turns a sweep and repeats at sweep {pick.2}.\n{ending}\n"
 }
 
 test "gears are kept if they're 2.0 points below the best, but not 2.1" with scenarios {
   with_tool(() => {
     expect added_by("41:32", small_search)
-      == advised("41:32", ("39.1%", "1.281", 32), small_best, "Keep your gears.")
+      == advised("41:32", ("39.1%", "1.281", 32), small_pick, "Keep your gears.")
     expect added_by("73:57", small_search)
-      == advised("73:57", ("39.0%", "1.281", 57), small_best, "Change to 31:24.")
+      == advised("73:57", ("39.0%", "1.281", 57), small_pick, "Change to 31:24.")
   })
 }
 
@@ -714,11 +714,11 @@ test "gears that are more even than the best choice are kept" with scenarios {
 
 test "the fixed stage isn't added to the present gears" with scenarios {
   search = "--width 22 --line 0.28 --teeth 12-60 --fixed 8:1 --turns 12-14 --sweeps 6 --top 2"
-  best: Figures = ("40.0%", "12.706", 17)
+  pick: Figures = ("40.0%", "12.706", 17)
   with_tool(() => {
     expect added_by("8:1,56:33", search)
-      == advised("8:1,56:33", ("35.7%", "13.576", 33), best, "Change to 8:1,27:17.")
-    expect added_by("216:17", search) == advised("216:17", best, best, "Keep your gears.")
+      == advised("8:1,56:33", ("35.7%", "13.576", 33), pick, "Change to 8:1,27:17.")
+    expect added_by("216:17", search) == advised("216:17", pick, pick, "Keep your gears.")
   })
 }
 
@@ -735,9 +735,9 @@ test "rejected gears aren't kept, however even they are" with scenarios {
   mine: Figures = ("41.1%", "3.292", 24)
   with_tool(() => {
     expect added_by("79:24", "{small_search} --clearance 1.67")
-      == advised("79:24", mine, small_best, "Keep your gears.")
+      == advised("79:24", mine, small_pick, "Keep your gears.")
     expect added_by("79:24", "{small_search} --clearance 1.671")
-      == advised("79:24", mine, small_best, "Yours are rejected at sweep 3.\nChange to 31:24.")
+      == advised("79:24", mine, small_pick, "Yours are rejected at sweep 3.\nChange to 31:24.")
   })
 }
 
@@ -816,7 +816,7 @@ test "as the present gears, a listed train has the figures that the list gives i
     listed = run_command(search)
     if listed.exit_code != 0 { return }
     rows = listed.stdout.lines()[4..]
-    [_, _, best_turns, _, _, _, best_repeat, ..] =
+    [_, _, pick_turns, _, _, _, pick_repeat, ..] =
       rows[0].words().list() else panic("the best choice is listed")
     for row in rows {
       [_, train, turns, evenness, _, _, repeat, ..] = row.words().list() else break
@@ -824,7 +824,7 @@ test "as the present gears, a listed train has the figures that the list gives i
       expect added.starts_with("\nYour gears {train} have an evenness of {evenness}, ")
       expect added.contains(
         "\nYours make {turns} turns a sweep and repeat at sweep {repeat}.\n"
-          + "The best choice makes {best_turns} turns a sweep and repeats at sweep {best_repeat}.\n"
+          + "The best choice makes {pick_turns} turns a sweep and repeats at sweep {pick_repeat}.\n"
       )
     }
   })

@@ -54,21 +54,21 @@ pub fn of_request(design: Design, request: Request, top: Int) -> Text {
     + "\n{ending}"
 }
 
-fn comparison(design: Design, request: Request, best: [Stage]) -> Text {
+fn comparison(design: Design, request: Request, pick: [Stage]) -> Text {
   present = request.present else return ""
-  (gears, chosen) = (model.overall(present), model.overall(best))
+  (gears, picked) = (model.overall(present), model.overall(pick))
   mine = model.worst_evenness(gears, design.sweeps)
-  theirs = model.worst_evenness(chosen, design.sweeps)
+  theirs = model.worst_evenness(picked, design.sweeps)
   against = reasons(design, request, gears)
-  ridges_first = model.repeat(gears) <= design.sweeps and model.repeat(gears) < model.repeat(chosen)
+  ridges_first = model.repeat(gears) <= design.sweeps and model.repeat(gears) < model.repeat(picked)
   "\nYour gears {model.name(present)} have an evenness of {percent(mine)}, "
     + "and the best choice has {percent(theirs)}.\n"
     + "Yours make {turns(gears)} turns a sweep and repeat at sweep {model.repeat(gears)}.\n"
-    + "The best choice makes {turns(chosen)} turns a sweep "
-    + "and repeats at sweep {model.repeat(chosen)}.\n"
+    + "The best choice makes {turns(picked)} turns a sweep "
+    + "and repeats at sweep {model.repeat(picked)}.\n"
     + against
     + if against != "" or ridges_first or mine + 20 < theirs {
-      "Change to {model.name(best)}.\n"
+      "Change to {model.name(pick)}.\n"
     } else {
       "Keep your gears.\n"
     }

@@ -15,7 +15,7 @@ type Evenness = Percent where 0 <= it <= 100
 // `gears` is the one pair that the train is judged as.
 pub data Choice { train: Train, gears: Gears, clash: Sweeps?, evenness: Evenness, repeat: Approach }
 
-pub data Ranking { trains: Int, accepted: Int, best: List<Choice> }
+pub data Ranking { trains: Int, accepted: Int, shortlist: List<Choice> }
 
 // Whether all that the choice says of its train is true.
 pub spec fn is_judged_fairly(design: Design, choice: Choice) -> Bool {
@@ -91,29 +91,29 @@ spec fn counts_them_all(
 
 // The `top` best ratios that the search allows.
 pub fn rank(design: Design, search: Search, top: Top) -> Ranking {
-  claim every choice in result.best {
+  claim every choice in result.shortlist {
     search.allows(choice.train) and is_judged_fairly(design, choice)
   }
 
-  claim result.best.size <= top and is_in_order(result.best)
-  claim has_accepted_first(result.best)
-  claim every later in 0..result.best.size {
+  claim result.shortlist.size <= top and is_in_order(result.shortlist)
+  claim has_accepted_first(result.shortlist)
+  claim every later in 0..result.shortlist.size {
     every earlier in 0..later {
-      not same_ratio(result.best[earlier].gears, result.best[later].gears)
+      not same_ratio(result.shortlist[earlier].gears, result.shortlist[later].gears)
     }
   }
 
   // Every ratio is listed with its simplest train, unless the list is full of better ones.
   claim every train: Train {
     if search.allows(train) {
-      any choice in result.best {
+      any choice in result.shortlist {
         same_ratio(choice.gears, train.overall()) and not is_simpler(train, choice.train)
-      } or (result.best.size == top and beats(result.best[top - 1], judge(design, train)))
+      } or (result.shortlist.size == top and beats(result.shortlist[top - 1], judge(design, train)))
     }
   }
 
   claim if result.pick() is some(pick) {
-    pick == result.best[0].train and is_best(design, search, pick)
+    pick == result.shortlist[0].train and is_best(design, search, pick)
   }
 
   claim (result.pick() is none) == rejects_all(design, search)
@@ -133,7 +133,7 @@ pub fn rank(design: Design, search: Search, top: Top) -> Ranking {
       invariant every train: Train {
         times_in(tried, train) == Int(
           search.allows(train)
-            and search.chosen(train) is some((first, _))
+            and search.chosen_pairs(train) is some((first, _))
             and is_among(first, counts[..guide_at], guide, counts[..spool_at])
         )
       }
@@ -151,19 +151,19 @@ pub fn rank(design: Design, search: Search, top: Top) -> Ranking {
 
   // Every allowed train has now been tried once, and the rest follows from that.
   prove search.is_listed_by(tried)
-  var best = take tally.best
-  prove every choice in best { search.allows(choice.train) }
-  proof fair_repeats_show_ties(design, best)
-  keep_best(edit best, top)
-  proof no_ratio_twice(design, best)
+  var shortlist = take tally.shortlist
+  prove every choice in shortlist { search.allows(choice.train) }
+  proof fair_repeats_show_ties(design, shortlist)
+  keep_best(edit shortlist, top)
+  proof no_ratio_twice(design, shortlist)
   prove every train: Train {
-    if search.allows(train) { has_its_due(design, best, top, train) }
+    if search.allows(train) { has_its_due(design, shortlist, top, train) }
   } by {
     prove tried.has(train)
-    gets_its_due(design, best, top, train)
+    gets_its_due(design, shortlist, top, train)
   }
 
-  ranking = Ranking { trains: tally.trains, accepted: tally.accepted, best }
+  ranking = Ranking { trains: tally.trains, accepted: tally.accepted, shortlist }
 
   // The trains that were tried are the listing that the claim asks for.
   prove counts_them_all(design, search, ranking, Listing { trains: tried })
@@ -177,18 +177,18 @@ type Tally {
   top: Top,
   trains: Int = 0,
   accepted: Int = 0,
-  best: List<Choice> = [],
+  shortlist: List<Choice> = [],
   is_full: Bool = false,
 }
   claim 0 <= @accepted <= @trains
-  claim every choice in @best { is_judged_fairly(@design, choice) }
-  claim if @is_full { @top <= @best.size and is_in_order(@best[..@top]) }
+  claim every choice in @shortlist { is_judged_fairly(@design, choice) }
+  claim if @is_full { @top <= @shortlist.size and is_in_order(@shortlist[..@top]) }
 
 spec fn Tally.is_of(self, tried: [Train]) -> Bool {
   @trains == tried.size
     and @accepted == tried.count(train => accepts(@design, train))
-    and every choice in @best { tried.has(choice.train) }
-    and every train in tried { is_accounted_for(@best, @top, judge(@design, train)) }
+    and every choice in @shortlist { tried.has(choice.train) }
+    and every train in tried { is_accounted_for(@shortlist, @top, judge(@design, train)) }
 }
 
 fn Tally.add_all(edit self, trains: [Train]) {
@@ -196,10 +196,10 @@ fn Tally.add_all(edit self, trains: [Train]) {
   claim @design == old @design and @top == old @top
   claim @trains == old @trains + trains.size
   claim @accepted == old @accepted + trains.count(train => accepts(@design, train))
-  claim every choice in @best { (old @best).has(choice) or trains.has(choice.train) }
-  claim every train in trains { is_accounted_for(@best, @top, judge(@design, train)) }
+  claim every choice in @shortlist { (old @shortlist).has(choice) or trains.has(choice.train) }
+  claim every train in trains { is_accounted_for(@shortlist, @top, judge(@design, train)) }
   claim every rival: Choice {
-    if is_accounted_for(old @best, @top, rival) { is_accounted_for(@best, @top, rival) }
+    if is_accounted_for(old @shortlist, @top, rival) { is_accounted_for(@shortlist, @top, rival) }
   }
 
   claim never panics
@@ -213,10 +213,10 @@ fn Tally.add(edit self, choice: Choice) {
   claim @design == old @design and @top == old @top
   claim @trains == old @trains + 1
   claim @accepted == old @accepted + if accepts(@design, choice.train) { 1 } else { 0 }
-  claim every kept in @best { (old @best).has(kept) or kept == choice }
+  claim every kept in @shortlist { (old @shortlist).has(kept) or kept == choice }
   claim every rival: Choice {
-    if rival == choice or is_accounted_for(old @best, @top, rival) {
-      is_accounted_for(@best, @top, rival)
+    if rival == choice or is_accounted_for(old @shortlist, @top, rival) {
+      is_accounted_for(@shortlist, @top, rival)
     }
   }
 
@@ -225,20 +225,20 @@ fn Tally.add(edit self, choice: Choice) {
 
   @trains += 1
   if choice.clash is none { @accepted += 1 }
-  if @is_full and @best[@top - 1].rank() < choice.rank() { return }
+  if @is_full and @shortlist[@top - 1].rank() < choice.rank() { return }
 
-  @best.push(choice)
-  if @best.size / 2 >= @top {
-    proof fair_repeats_show_ties(@design, @best)
-    keep_best(edit @best, @top)
-    @is_full = @best.size == @top
+  @shortlist.push(choice)
+  if @shortlist.size / 2 >= @top {
+    proof fair_repeats_show_ties(@design, @shortlist)
+    keep_best(edit @shortlist, @top)
+    @is_full = @shortlist.size == @top
   }
 }
 
-// The train to recommend, if any is accepted.
+// The pick is the train that the output calls the best choice. There's none if none is accepted.
 pub fn Ranking.pick(self) -> Train? {
-  best = try @best.first()
-  if best.clash is none { best.train } else { none }
+  leader = try @shortlist.first()
+  if leader.clash is none { leader.train } else { none }
 }
 
 // What the list says of a train, or would if it were there.

@@ -13,9 +13,9 @@ fn among(counts: [Teeth]) -> Search {
   Search { teeth: tooth_counts.merged(lists) }
 }
 
-fn names(ranking: Ranking) -> List<Text> { ranking.best.map(choice => "{choice.train}") }
+fn names(ranking: Ranking) -> List<Text> { ranking.shortlist.map(choice => "{choice.train}") }
 
-expect rank(design(0.25, 10), among([]), 10) == Ranking { trains: 0, accepted: 0, best: [] }
+expect rank(design(0.25, 10), among([]), 10) == Ranking { trains: 0, accepted: 0, shortlist: [] }
 
 test "an even ratio beats an uneven one, which beats a rejected one" {
   // 35:34 creeps around the spool, and 55:35 repeats at sweep 7.
@@ -73,7 +73,7 @@ test "of trains with as many teeth, the smallest from the left is shown" {
 
 test "a train that's found equals the same train when it's read" {
   search = Search { ..among([14, 17]), fixed: Stage { guide: 8, spool: 1 } }
-  found = rank(design(0.25, 10), search, 10).best.map(choice => choice.train)
+  found = rank(design(0.25, 10), search, 10).shortlist.map(choice => choice.train)
   expect found.any(train => Gearing.read("8:1,14:17") == train)
 }
 

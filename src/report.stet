@@ -20,7 +20,7 @@ pub fn choices(design: Design, search: Search, ranking: Ranking) -> Text {
   var rows: List<List<Text>> = [
     ["rank", "gears", "turns", "evenness", "closest", "repeat", "verdict", "continued fraction"],
   ]
-  for at, choice in ranking.best { rows.push(choice_row(design, at + 1, choice)) }
+  for at, choice in ranking.shortlist { rows.push(choice_row(design, at + 1, choice)) }
 
   noun = if search.fixed is none and search.stages == 1 { "gear pair" } else { "gear train" }
   range = search.turns.map(turns => " with {range_text(turns)}") else ""
@@ -57,15 +57,15 @@ pub fn recommendation(design: Design, pick: Train) -> Text {
   "The best choice is {pick}.\n{details(design, pick)}"
 }
 
-pub fn comparison(design: Design, search: Search, present: Choice, best: Choice) -> Text {
-  keeps = advice.should_keep(design, search, present, best)
+pub fn comparison(design: Design, search: Search, present: Choice, pick: Choice) -> Text {
+  keeps = advice.should_keep(design, search, present, pick)
   "Your gears {present.train} have an evenness of {present.evenness}%, "
-    + "and the best choice has {best.evenness}%.\n"
+    + "and the best choice has {pick.evenness}%.\n"
     + turns_and_repeat(present)
-    + "The best choice makes {turns_per_sweep(best.gears)} turns a sweep "
-    + "and repeats at sweep {best.repeat.sweeps}.\n"
+    + "The best choice makes {turns_per_sweep(pick.gears)} turns a sweep "
+    + "and repeats at sweep {pick.repeat.sweeps}.\n"
     + reasons(search, present)
-    + if keeps { "Keep your gears.\n" } else { "Change to {best.train}.\n" }
+    + if keeps { "Keep your gears.\n" } else { "Change to {pick.train}.\n" }
 }
 
 // Stands in for the comparison if there's no best choice.

@@ -24,7 +24,7 @@ test "a miss that rounds down to nothing isn't called exact" {
 
 test "a rejected ratio's closest passes are those of all the chosen sweeps" {
   teeth = ToothCounts.read("21,55") else panic("that's a list")
-  choice = ranking.rank(roomy, Search { teeth }, 1).best[0]
+  choice = ranking.rank(roomy, Search { teeth }, 1).shortlist[0]
   expect choice_row(roomy, 1, choice)[..7]
     == ["1", "55:21", "2.619", "33.3%", "0.800 mm", "21", "rejected at sweep 3"]
 }

@@ -38,7 +38,7 @@ spec fn Search.can_make(self, pair: Stage) -> Bool {
 
 // The one or two pairs that follow any fixed stage, or none if the train isn't of that form. This
 // undoes `gearing`, but doesn't call it, so that a slip there can't change the claims too.
-pub spec fn Search.chosen(self, train: Train) -> (Stage, Stage?)? {
+pub spec fn Search.chosen_pairs(self, train: Train) -> (Stage, Stage?)? {
   if @fixed is some(fixed) {
     if train.first == fixed and train.second is some(pair) { return (pair, train.third) }
   } else if train.third is none {
@@ -51,7 +51,7 @@ pub spec fn Search.chosen(self, train: Train) -> (Stage, Stage?)? {
 // Whether the train is made of the designer's gears, and makes turns that are in range. Two pairs
 // in either order are one train, so only the order that's printed is allowed.
 pub spec fn Search.allows(self, train: Train) -> Bool {
-  (one, other) = @chosen(train) else return false
+  (one, other) = @chosen_pairs(train) else return false
   @can_make(one)
     and (if @turns is some(turns) { turns.has(train.overall()) })
     and if other is some(pair) {
@@ -110,7 +110,7 @@ pub spec fn is_among(pair: Stage, guides: [Teeth], next_guide: Teeth, spools: [T
 pub fn Search.trains_from(self, first: Stage) -> List<Train> {
   proved require @can_make(first)
   claim every train: Train {
-    times_in(result, train) == Int(@allows(train) and @chosen(train)?.0 == first)
+    times_in(result, train) == Int(@allows(train) and @chosen_pairs(train)?.0 == first)
   }
 
   claim result.size <= 1 + max_count
@@ -127,8 +127,8 @@ pub fn Search.trains_from(self, first: Stage) -> List<Train> {
     invariant every train: Train {
       times_in(trains, train) == Int(
         @allows(train)
-          and @chosen(train)?.0 == first
-          and (if @chosen(train) is some((_, some(second))) {
+          and @chosen_pairs(train)?.0 == first
+          and (if @chosen_pairs(train) is some((_, some(second))) {
             counts[..guide_at].has(second.guide)
           })
       )
@@ -141,8 +141,8 @@ pub fn Search.trains_from(self, first: Stage) -> List<Train> {
       invariant every train: Train {
         times_in(trains, train) == Int(
           @allows(train)
-            and @chosen(train)?.0 == first
-            and (if @chosen(train) is some((_, some(second))) {
+            and @chosen_pairs(train)?.0 == first
+            and (if @chosen_pairs(train) is some((_, some(second))) {
               is_among(second, counts[..guide_at], guide, counts[..spool_at])
             })
         )

@@ -78,38 +78,40 @@ proof fn stays_accounted_for(before: [Choice], kept: [Choice], top: Int, rival: 
   if not any choice in before { covers(choice, rival) } { is_as_good(kept, before[..top], top - 1) }
 }
 
-proof fn no_ratio_twice(design: Design, best: [Choice]) {
-  require is_in_order(best), every choice in best { is_judged_fairly(design, choice) }
-  claim every later in 0..best.size {
-    every earlier in 0..later { not same_ratio(best[earlier].gears, best[later].gears) }
+proof fn no_ratio_twice(design: Design, shortlist: [Choice]) {
+  require is_in_order(shortlist), every choice in shortlist { is_judged_fairly(design, choice) }
+  claim every later in 0..shortlist.size {
+    every earlier in 0..later {
+      not same_ratio(shortlist[earlier].gears, shortlist[later].gears)
+    }
   } by {
-    only_a_ratio_ties(design, best[earlier], best[later])
+    only_a_ratio_ties(design, shortlist[earlier], shortlist[later])
   }
 }
 
 // What the final list owes to each train.
-spec fn has_its_due(design: Design, best: [Choice], top: Int, train: Train) -> Bool {
-  best.size >= 1
-    and (any choice in best {
+spec fn has_its_due(design: Design, shortlist: [Choice], top: Int, train: Train) -> Bool {
+  shortlist.size >= 1
+    and (any choice in shortlist {
       same_ratio(choice.gears, train.overall()) and not is_simpler(train, choice.train)
-    } or (best.size == top and beats(best[top - 1], judge(design, train))))
+    } or (shortlist.size == top and beats(shortlist[top - 1], judge(design, train))))
     and if accepts(design, train) {
-      best[0].clash is none
+      shortlist[0].clash is none
         and gaps.lowest_evenness(train.overall(), design.sweeps)
-          <= gaps.lowest_evenness(best[0].train.overall(), design.sweeps)
+          <= gaps.lowest_evenness(shortlist[0].train.overall(), design.sweeps)
     }
 }
 
-proof fn gets_its_due(design: Design, best: [Choice], top: Int, train: Train) {
+proof fn gets_its_due(design: Design, shortlist: [Choice], top: Int, train: Train) {
   spec rival = judge(design, train)
 
-  require is_in_order(best), best.size <= top, is_accounted_for(best, top, rival)
-  require every choice in best { is_judged_fairly(design, choice) }
+  require is_in_order(shortlist), shortlist.size <= top, is_accounted_for(shortlist, top, rival)
+  require every choice in shortlist { is_judged_fairly(design, choice) }
 
-  claim has_its_due(design, best, top, train)
+  claim has_its_due(design, shortlist, top, train)
 
-  prove best.size >= 1 and not beats(rival, best[0])
-  prove every choice in best {
+  prove shortlist.size >= 1 and not beats(rival, shortlist[0])
+  prove every choice in shortlist {
     if covers(choice, rival) {
       same_ratio(choice.gears, train.overall()) and not is_simpler(train, choice.train)
     }
