@@ -1,8 +1,6 @@
 import cli
 import io
 import ./advice
-import ./fraction
-import ./gaps { Percent, lowest_evenness }
 import ./gears { Gears, Sweeps }
 import ./lay { Design, Length }
 import ./ranking { Top }
@@ -55,15 +53,15 @@ fn choose(design: Design, search: Search, top: Top, present: Train?) -> Answer {
   claim result.exit.code == if ranking.rejects_all(design, search) { 1 } else { 0 }
   claim if ranking.rejects_all(design, search) {
     if search.turns is some(turns) and every train: Train { not search.allows(train) } {
-      result.text == report.none_in_range(turns) + comparison(design, search, present, none)
+      result.text == report.none_in_range(turns) + advice.lines(design, search, present, none)
     } else {
-      result.text.ends_with(report.no_pick + comparison(design, search, present, none))
+      result.text.ends_with(report.no_pick + advice.lines(design, search, present, none))
     }
   } else {
     any pick: Train {
       ranking.is_best(design, search, pick)
         and result.text.ends_with(
-          report.recommendation(design, pick) + comparison(design, search, present, pick)
+          report.recommendation(design, pick) + advice.lines(design, search, present, pick)
         )
     }
   }
@@ -72,61 +70,11 @@ fn choose(design: Design, search: Search, top: Top, present: Train?) -> Answer {
   claim terminates
 
   ranked = ranking.rank(design, search, top)
-  added = comparison(design, search, present, ranked.pick())
-  if ranked.shortlist.is_empty() and search.turns is some(turns) {
-    return Answer { text: report.none_in_range(turns) + added, exit: :rejected }
-  }
-
-  choices = report.choices(design, search, ranked)
   pick = ranked.pick()
-    else return Answer { text: "{choices}\n{report.no_pick + added}", exit: :rejected }
-  Answer { text: "{choices}\n{report.recommendation(design, pick) + added}", exit: :accepted }
-}
-
-// What --present adds at the end.
-fn comparison(design: Design, search: Search, present: Train?, pick: Train?) -> Text {
-  claim if present is some(train) {
-    spec gears = train.overall()
-    spec mine = Percent.units(lowest_evenness(gears, design.sweeps))
-    spec yours = "Yours make {report.turns_per_sweep(gears)} turns a sweep "
-      + "and repeat at sweep {fraction.repeat(gears).sweeps}.\n"
-    spec rejected = if lay.first_clash(design, gears) is some(sweep) {
-      "Yours are rejected at sweep {sweep}.\n"
-    } else {
-      ""
-    }
-
-    spec outside = if search.turns is some(turns) and not turns.has(gears) {
-      "Yours are outside {report.range_text(turns)}.\n"
-    } else {
-      ""
-    }
-
-    spec keeps = advice.is_good_enough(design, search, train, pick)
-    if pick is some(picked) {
-      spec theirs = Percent.units(lowest_evenness(picked.overall(), design.sweeps))
-      result
-        == "\nYour gears {train} have an evenness of {mine}%, and the best choice has {theirs}%.\n"
-          + yours
-          + "The best choice makes {report.turns_per_sweep(picked.overall())} turns a sweep "
-          + "and repeats at sweep {fraction.repeat(picked.overall()).sweeps}.\n"
-          + rejected
-          + outside
-          + if keeps { "Keep your gears.\n" } else { "Change to {picked}.\n" }
-    } else {
-      result
-        == "\nYour gears {train} have an evenness of {mine}%.\n"
-          + yours
-          + if keeps { "Keep your gears.\n" } else { rejected + outside }
-    }
-  } else {
-    result == ""
+  Answer {
+    text: report.findings(design, search, ranked) + advice.lines(design, search, present, pick),
+    exit: if pick is none { :rejected } else { :accepted },
   }
-
-  train = present else return ""
-  judged = ranking.judge(design, train)
-  picked = pick else return "\n{report.assessment(design, search, judged)}"
-  "\n{report.comparison(design, search, judged, ranking.judge(design, picked))}"
 }
 
 pub proof fn present_only_adds(design: Design, search: Search, top: Top, present: Train) {
@@ -134,7 +82,7 @@ pub proof fn present_only_adds(design: Design, search: Search, top: Top, present
   spec compared = choose(design, search, top, present)
   spec pick = ranking.rank(design, search, top).pick()
   claim compared.exit == plain.exit
-  claim compared.text == plain.text + comparison(design, search, present, pick)
+  claim compared.text == plain.text + advice.lines(design, search, present, pick)
 }
 
 fn examine(design: Design, train: Train) -> Answer {

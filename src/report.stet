@@ -1,7 +1,6 @@
-// The text that the command prints. Distances around the spool are exact fractions of a turn, so
-// that a reader can add them up.
+// The text that the command prints, apart from the advice on --present, which is in advice.stet.
+// Distances around the spool are exact fractions of a turn, so that a reader can add them up.
 import unicode
-import ./advice
 import ./fraction { Count }
 import ./gaps
 import ./gears { Gears, Sweeps, distance, position }
@@ -16,7 +15,15 @@ pub fn heading(design: Design) -> Text {
     + "clearance {short(design.clearance)} mm, {design.sweeps.with_noun("sweep")}\n"
 }
 
-pub fn choices(design: Design, search: Search, ranking: Ranking) -> Text {
+// What a search found: the list, and then the details of the best choice or why there's none.
+pub fn findings(design: Design, search: Search, ranking: Ranking) -> Text {
+  if ranking.shortlist.is_empty() and search.turns is some(turns) { return none_in_range(turns) }
+  list = choices(design, search, ranking)
+  pick = ranking.pick() else return "{list}\n{no_pick}"
+  "{list}\n{recommendation(design, pick)}"
+}
+
+fn choices(design: Design, search: Search, ranking: Ranking) -> Text {
   var rows: List<List<Text>> = [
     ["rank", "gears", "turns", "evenness", "closest", "repeat", "verdict", "continued fraction"],
   ]
@@ -55,41 +62,6 @@ fn choice_row(design: Design, place: Int, choice: Choice) -> List<Text> {
 
 pub fn recommendation(design: Design, pick: Train) -> Text {
   "The best choice is {pick}.\n{details(design, pick)}"
-}
-
-pub fn comparison(design: Design, search: Search, present: Choice, pick: Choice) -> Text {
-  keeps = advice.should_keep(design, search, present, pick)
-  "Your gears {present.train} have an evenness of {present.evenness}%, "
-    + "and the best choice has {pick.evenness}%.\n"
-    + turns_and_repeat(present)
-    + "The best choice makes {turns_per_sweep(pick.gears)} turns a sweep "
-    + "and repeats at sweep {pick.repeat.sweeps}.\n"
-    + reasons(search, present)
-    + if keeps { "Keep your gears.\n" } else { "Change to {pick.train}.\n" }
-}
-
-// Stands in for the comparison if there's no best choice.
-pub fn assessment(design: Design, search: Search, present: Choice) -> Text {
-  keeps = advice.should_keep(design, search, present, none)
-  "Your gears {present.train} have an evenness of {present.evenness}%.\n"
-    + turns_and_repeat(present)
-    + if keeps { "Keep your gears.\n" } else { reasons(search, present) }
-}
-
-fn turns_and_repeat(present: Choice) -> Text {
-  "Yours make {turns_per_sweep(present.gears)} turns a sweep "
-    + "and repeat at sweep {present.repeat.sweeps}.\n"
-}
-
-// Why the present gears won't do, however even they are.
-fn reasons(search: Search, present: Choice) -> Text {
-  var text = ""
-  if present.clash is some(sweep) { text.add("Yours are rejected at sweep {sweep}.\n") }
-  if search.turns is some(turns) and not turns.has(present.gears) {
-    text.add("Yours are outside {range_text(turns)}.\n")
-  }
-
-  text
 }
 
 pub const no_pick =
