@@ -7,10 +7,12 @@ import ./model_report
 
 fn with_tool(scene: fn()) { scenarios.run(main, autostart: false, scene) }
 
-// Runs the command for a spool on which the guide travels 22 mm.
-fn run(arguments: Str) -> CommandResult { run_command("--width 22.25 --line 0.25 {arguments}") }
+// The two spools that the examples use. On the first the guide travels 22 mm, which gives round
+// distances, and the second is 22 mm wide.
+const travel_22 = "--width 22.25 --line 0.25"
+const width_22 = "--width 22 --line 0.28"
 
-fn run_22(arguments: Str) -> CommandResult { run_command("--width 22 --line 0.28 {arguments}") }
+fn run(spool: Str, arguments: Str) -> CommandResult { run_command("{spool} {arguments}") }
 
 fn refusal(message: Str) -> CommandResult {
   CommandResult { exit_code: 2, stderr: "linelay: {message} (see --help)\n" }
@@ -56,7 +58,7 @@ test "an accepted pair" with scenarios {
     """
 
   with_tool(() => {
-    expect run("--gears 55:21 --sweeps 3") == CommandResult { stdout }
+    expect run(travel_22, "--gears 55:21 --sweeps 3") == CommandResult { stdout }
   })
 }
 
@@ -81,14 +83,14 @@ test "a simple ratio is rejected" with scenarios {
     """
 
   with_tool(() => {
-    expect run("--gears 50:20") == CommandResult { exit_code: 1, stdout }
+    expect run(travel_22, "--gears 50:20") == CommandResult { exit_code: 1, stdout }
   })
 }
 
 test "a near repeat is rejected only if it's inside the clearance" with scenarios {
   with_tool(() => {
-    expect run("--gears 55:21 --clearance 0.8").exit_code == 0
-    tighter = run("--gears 55:21 --clearance 0.801")
+    expect run(travel_22, "--gears 55:21 --clearance 0.8").exit_code == 0
+    tighter = run(travel_22, "--gears 55:21 --clearance 0.801")
     expect tighter.exit_code == 1
     expect tighter.stdout.contains("Rejected: sweep 8 lands 0.800 mm from the first pass.\n")
   })
@@ -98,12 +100,13 @@ test "a number that's out of range is refused" with scenarios {
   with_tool(() => {
     expect run_command("--width 2 --line {each(0, 2, 3)} --gears 55:21")
       == refusal("--line has to be more than 0, and less than --width")
-    expect run("--gears 55:21 --clearance {each("-1", "1000000.001")}")
+    expect run(travel_22, "--gears 55:21 --clearance {each("-1", "1000000.001")}")
       == refusal("--clearance: has to be from 0 to 1000000 mm")
-    expect run("--gears 55:21 --sweeps {each(0, 1_000_001)}")
+    expect run(travel_22, "--gears 55:21 --sweeps {each(0, 1_000_001)}")
       == refusal("--sweeps: has to be from 1 to 1000000")
-    expect run("--gears {each("55:21,", "2:1,2:1,2:1,2:1")}") == malformed_train("--gears")
-    expect run("--gears 1001:1000,1000:999") == oversized_train("--gears")
+    expect run(travel_22, "--gears {each("55:21,", "2:1,2:1,2:1,2:1")}")
+      == malformed_train("--gears")
+    expect run(travel_22, "--gears 1001:1000,1000:999") == oversized_train("--gears")
   })
 }
 
@@ -122,9 +125,9 @@ test "the ranking is followed by the details of the best choice" with scenarios 
     """
 
   with_tool(() => {
-    (_, some(details)) = run("--gears 55:34 --sweeps 6").stdout.cut_text("\n\n")
+    (_, some(details)) = run(travel_22, "--gears 55:34 --sweeps 6").stdout.cut_text("\n\n")
       else panic("a blank line follows the heading")
-    expect run("--teeth 13,21,34,55 --sweeps 6 --top 3")
+    expect run(travel_22, "--teeth 13,21,34,55 --sweeps 6 --top 3")
       == CommandResult { stdout: ranked + details }
   })
 }
@@ -145,7 +148,7 @@ test "nothing is recommended if every ratio is rejected" with scenarios {
     """
 
   with_tool(() => {
-    expect run("--teeth 10,20,25,30 --top 4") == CommandResult { exit_code: 1, stdout }
+    expect run(travel_22, "--teeth 10,20,25,30 --top 4") == CommandResult { exit_code: 1, stdout }
   })
 }
 
@@ -158,9 +161,10 @@ test "the clearance is the line's thickness unless it's given" with scenarios {
 
 test "the gears have to be given in one way" with scenarios {
   with_tool(() => {
-    expect run(each("", "--teeth 21,55 --gears 55:21")) == refusal("give either --teeth or --gears")
-    expect run("--teeth 21,55 --top 0") == refusal("--top: has to be at least 1")
-    expect run("--teeth 20-12") == refusal(
+    expect run(travel_22, each("", "--teeth 21,55 --gears 55:21"))
+      == refusal("give either --teeth or --gears")
+    expect run(travel_22, "--teeth 21,55 --top 0") == refusal("--top: has to be at least 1")
+    expect run(travel_22, "--teeth 20-12") == refusal(
       "--teeth has to list tooth counts from 1 to 1000000, or rising ranges of them, as in 12-20,34,55"
     )
   })
@@ -190,7 +194,7 @@ test "--help lists the options" with scenarios {
 
 test "a second --teeth adds to the first" with scenarios {
   with_tool(() => {
-    expect run("--teeth 21,55 --teeth 34") == run("--teeth 21,34,55")
+    expect run(travel_22, "--teeth 21,55 --teeth 34") == run(travel_22, "--teeth 21,34,55")
   })
 }
 
@@ -258,8 +262,9 @@ test "a pair's whole report is the model's" (asked: Asked, one: FewTeeth, other:
 // draw gives a train to go on with.
 fn usable(stages: [Stage]) -> List<Stage> {
   if model.makes_a_turn(stages) { return copy stages }
-  expect run("--gears {model.name(stages)}") == too_few_turns("--gears")
-  expect run("--teeth 21,55 --present {model.name(stages)}") == too_few_turns("--present")
+  expect run(travel_22, "--gears {model.name(stages)}") == too_few_turns("--gears")
+  expect run(travel_22, "--teeth 21,55 --present {model.name(stages)}")
+    == too_few_turns("--present")
   stages.map(stage => Stage { guide: stage.spool, spool: stage.guide })
 }
 
@@ -297,7 +302,7 @@ test "every count is ranked, however the counts are split into lists" (
 test "the table of gaps mentions later sweeps only if there are some" with scenarios {
   sweeps = each(4, 5, 6)
   with_tool(() => {
-    stdout = run("--gears 8:5 --sweeps {sweeps}").stdout
+    stdout = run(travel_22, "--gears 8:5 --sweeps {sweeps}").stdout
     expect stdout.contains("Every later sweep") == (sweeps == 6)
   })
 }
@@ -315,7 +320,8 @@ test "a long table of repeats is the model's" with scenarios {
 
 test "large counts of pairs have commas" with scenarios {
   with_tool(() => {
-    expect run("--teeth 1-50 --clearance 0").stdout.contains("Accepted 1,275 of 1,275 gear pairs.")
+    expect run(travel_22, "--teeth 1-50 --clearance 0").stdout
+      .contains("Accepted 1,275 of 1,275 gear pairs.")
   })
 }
 
@@ -344,7 +350,7 @@ test "a train is judged as the products of its stages" with scenarios {
     """
 
   with_tool(() => {
-    expect run_22("--gears 59:13,51:12 --sweeps 5") == CommandResult { stdout }
+    expect run(width_22, "--gears 59:13,51:12 --sweeps 5") == CommandResult { stdout }
   })
 }
 
@@ -378,7 +384,8 @@ test "--turns keeps only the pairs whose exact ratio is in range" with scenarios
     """
 
   with_tool(() => {
-    expect run("--teeth 13,21,22,34,55 --turns 2.5-2.619 --sweeps 3") == CommandResult { stdout }
+    expect run(travel_22, "--teeth 13,21,22,34,55 --turns 2.5-2.619 --sweeps 3")
+      == CommandResult { stdout }
   })
 }
 
@@ -391,7 +398,8 @@ test "one line says that nothing is in range" with scenarios {
     """
 
   with_tool(() => {
-    expect run_22("--teeth 12-60 --turns 5.001-20.50") == CommandResult { exit_code: 1, stdout }
+    expect run(width_22, "--teeth 12-60 --turns 5.001-20.50")
+      == CommandResult { exit_code: 1, stdout }
   })
 }
 
@@ -422,25 +430,30 @@ test "the report of a range is the model's" (
 
 test "a malformed --turns is refused" with scenarios {
   with_tool(() => {
-    expect run("--teeth 21,55 --turns {each("2", "3-2", "0.5-2", "1-2.0001", "-2")}") == refusal(
-      "--turns has to be two numbers from 1 to 1000000 with at most 3 decimal places, "
-        + "the lower first, as in 18-20.5"
-    )
+    expect run(travel_22, "--teeth 21,55 --turns {each("2", "3-2", "0.5-2", "1-2.0001", "-2")}")
+      == refusal(
+        "--turns has to be two numbers from 1 to 1000000 with at most 3 decimal places, "
+          + "the lower first, as in 18-20.5"
+      )
   })
 }
 
 test "the options of a search are refused with --gears" with scenarios {
   with_tool(() => {
-    expect run_22("--gears 55:34 {each("--turns 1-2", "--fixed 8:1", "--stages 1", "--stages 2")}")
-      == refusal("--stages, --fixed and --turns can't be given with --gears")
+    expect run(
+      width_22,
+      "--gears 55:34 {each("--turns 1-2", "--fixed 8:1", "--stages 1", "--stages 2")}",
+    ) == refusal("--stages, --fixed and --turns can't be given with --gears")
   })
 }
 
 test "the last of a search's repeated options counts" with scenarios {
   with_tool(() => {
-    expect run("--teeth 12-20 --turns 7-8 --turns 1-1.5") == run("--teeth 12-20 --turns 1-1.5")
-    expect run("--teeth 12-20 --fixed 99999:1 --fixed 7:2") == run("--teeth 12-20 --fixed 7:2")
-    expect run("--teeth 12-20 --stages 2 --stages 1") == run("--teeth 12-20")
+    expect run(travel_22, "--teeth 12-20 --turns 7-8 --turns 1-1.5")
+      == run(travel_22, "--teeth 12-20 --turns 1-1.5")
+    expect run(travel_22, "--teeth 12-20 --fixed 99999:1 --fixed 7:2")
+      == run(travel_22, "--teeth 12-20 --fixed 7:2")
+    expect run(travel_22, "--teeth 12-20 --stages 2 --stages 1") == run(travel_22, "--teeth 12-20")
   })
 }
 
@@ -477,14 +490,14 @@ test "a fixed stage comes first in every train" with scenarios {
     """
 
   with_tool(() => {
-    expect run_22("--teeth 12-30 --fixed 8:1 --turns 9-10 --sweeps 6 --top 4")
+    expect run(width_22, "--teeth 12-30 --fixed 8:1 --turns 9-10 --sweeps 6 --top 4")
       == CommandResult { stdout }
   })
 }
 
 test "a fixed stage is never tried by itself" with scenarios {
   with_tool(() => {
-    lines = run("--teeth 12 --fixed 8:1").stdout.lines().map(line => copy line)
+    lines = run(travel_22, "--teeth 12 --fixed 8:1").stdout.lines().map(line => copy line)
     expect lines[2].starts_with("Accepted 0 of 1 gear train. ")
     expect lines[4].starts_with("   1  8:1,12:12  8.000 ")
   })
@@ -492,7 +505,7 @@ test "a fixed stage is never tried by itself" with scenarios {
 
 test "a malformed --fixed is refused" with scenarios {
   with_tool(() => {
-    expect run("--teeth 21,55 --fixed {each("8", "8:0", "8:1,2:1", "1000001:1")}")
+    expect run(travel_22, "--teeth 21,55 --fixed {each("8", "8:0", "8:1,2:1", "1000001:1")}")
       == refusal("--fixed has to be two tooth counts from 1 to 1000000, as in 55:21")
   })
 }
@@ -502,13 +515,14 @@ const too_large = "--teeth could make a train whose guide counts multiply to mor
 test "a search that could pass the limit is refused, whatever --turns says" with scenarios {
   turns = each("", "--turns 40-50", "--turns 1-2")
   with_tool(() => {
-    expect run("--teeth 12,25000 --fixed 40:1 {turns}").exit_code != 2
-    expect run("--teeth 25001 --teeth 12 --fixed 40:1 {turns}") == refusal(too_large)
-    expect run("--teeth 12,1000 --stages 2 {turns}").exit_code != 2
-    expect run("--teeth 12,1001 --stages 2 {turns}") == refusal(too_large)
-    expect run_22("--teeth 12,158 --fixed 40:1 --stages 2 {turns}").exit_code != 2
-    expect run_22("--teeth 12,160 --fixed 40:1 --stages 2 {turns}") == refusal(too_large)
-    expect run("--teeth 1000000 --fixed 1000000:1 --stages 2 {turns}") == refusal(too_large)
+    expect run(travel_22, "--teeth 12,25000 --fixed 40:1 {turns}").exit_code != 2
+    expect run(travel_22, "--teeth 25001 --teeth 12 --fixed 40:1 {turns}") == refusal(too_large)
+    expect run(travel_22, "--teeth 12,1000 --stages 2 {turns}").exit_code != 2
+    expect run(travel_22, "--teeth 12,1001 --stages 2 {turns}") == refusal(too_large)
+    expect run(width_22, "--teeth 12,158 --fixed 40:1 --stages 2 {turns}").exit_code != 2
+    expect run(width_22, "--teeth 12,160 --fixed 40:1 --stages 2 {turns}") == refusal(too_large)
+    expect run(travel_22, "--teeth 1000000 --fixed 1000000:1 --stages 2 {turns}")
+      == refusal(too_large)
   })
 }
 
@@ -544,7 +558,7 @@ test "two stages reach turns that one pair can't" with scenarios {
     """
 
   with_tool(() => {
-    expect run_22("--teeth 12-60 --stages 2 --turns 18-20 --sweeps 5 --top 3")
+    expect run(width_22, "--teeth 12-60 --stages 2 --turns 18-20 --sweeps 5 --top 3")
       == CommandResult { stdout }
   })
 }
@@ -580,7 +594,7 @@ test "two pairs follow a fixed stage only where one won't do" with scenarios {
     """
 
   with_tool(() => {
-    expect run_22("--teeth 10,12,20,24 --fixed 7:2 --stages 2 --turns 7-14 --sweeps 2")
+    expect run(width_22, "--teeth 10,12,20,24 --fixed 7:2 --stages 2 --turns 7-14 --sweeps 2")
       == CommandResult { stdout }
   })
 }
@@ -602,7 +616,7 @@ test "a second pair can make up for a first that's below one turn by itself" wit
   // 2:1,10:33 makes 0.606 turns a sweep, but 2:1,10:33,20:10 counts. The other four have 20:33,
   // alone or with a pair of equal gears.
   with_tool(() => {
-    stdout = run_22("--teeth 10,20,33 --fixed 2:1 --stages 2 --turns 1.212-1.213").stdout
+    stdout = run(width_22, "--teeth 10,20,33 --fixed 2:1 --stages 2 --turns 1.212-1.213").stdout
     expect stdout.contains(" of 5 gear trains ") and stdout.contains("   1  2:1,20:33  1.212 ")
   })
 }
@@ -611,8 +625,8 @@ test "without --fixed, only pairs with the larger count first are tried" with sc
   // Only 12:20,60:20 makes 1.8 turns a sweep.
   search = "--teeth 12,20,60 --stages 2 --turns 1.8-1.8"
   with_tool(() => {
-    expect run(search).stdout.ends_with("No gears make 1.8 to 1.8 turns a sweep.\n")
-    expect run("{search} --fixed 1:1").stdout.contains("   1  1:1,12:20,60:20  1.800 ")
+    expect run(travel_22, search).stdout.ends_with("No gears make 1.8 to 1.8 turns a sweep.\n")
+    expect run(travel_22, "{search} --fixed 1:1").stdout.contains("   1  1:1,12:20,60:20  1.800 ")
   })
 }
 
@@ -630,22 +644,23 @@ test "--gears gives a recommended train the same details" (asked: Asked, given: 
 
 test "a malformed --stages is refused" with scenarios {
   with_tool(() => {
-    expect run("--teeth 21,55 --stages {each(-1, 0, 3)}") == refusal("--stages: has to be 1 or 2")
-    expect run("--teeth 21,55 --stages {each("two", "1.5")}")
+    expect run(travel_22, "--teeth 21,55 --stages {each(-1, 0, 3)}")
+      == refusal("--stages: has to be 1 or 2")
+    expect run(travel_22, "--teeth 21,55 --stages {each("two", "1.5")}")
       == refusal("--stages has to be an integer")
   })
 }
 
 // What --present adds to the output of a search, which has to be the same otherwise.
-fn added_by(present: Str, search: Str) -> Text {
-  plain = run_command(search)
-  compared = run_command("{search} --present {present}")
+fn added_by(present: Str, spool: Str, search: Str) -> Text {
+  plain = run(spool, search)
+  compared = run(spool, "{search} --present {present}")
   expect compared.exit_code == plain.exit_code and compared.stderr == ""
   compared.stdout.strip_prefix(plain.stdout) else panic("the rest of the output changed")
 }
 
-// The best choice is 31:24, with an evenness of 41.1%.
-const small_search = "--width 22.25 --line 0.25 --teeth 24-31 --sweeps 3 --top 2"
+// On `travel_22`, the best choice is 31:24, with an evenness of 41.1%.
+const small_search = "--teeth 24-31 --sweeps 3 --top 2"
 
 test "the comparison follows the details of the best choice" with scenarios {
   stdout = """
@@ -681,7 +696,7 @@ test "the comparison follows the details of the best choice" with scenarios {
     """
 
   with_tool(() => {
-    expect run_command("{small_search} --present 41:32") == CommandResult { stdout }
+    expect run(travel_22, "{small_search} --present 41:32") == CommandResult { stdout }
   })
 }
 
@@ -698,34 +713,34 @@ fn advised(present: Str, mine: Figures, pick: Figures, ending: Str) -> Text {
 
 test "gears are kept if they're 2.0 points below the best, but not 2.1" with scenarios {
   with_tool(() => {
-    expect added_by("41:32", small_search)
+    expect added_by("41:32", travel_22, small_search)
       == advised("41:32", ("39.1%", "1.281", 32), small_pick, "Keep your gears.")
-    expect added_by("73:57", small_search)
+    expect added_by("73:57", travel_22, small_search)
       == advised("73:57", ("39.0%", "1.281", 57), small_pick, "Change to 31:24.")
   })
 }
 
 test "gears that are more even than the best choice are kept" with scenarios {
   with_tool(() => {
-    expect added_by("28:20", "--width 22.25 --line 0.25 --teeth 13,21,34,55 --sweeps 4 --top 1")
+    expect added_by("28:20", travel_22, "--teeth 13,21,34,55 --sweeps 4 --top 1")
       == advised("28:20", ("50.0%", "1.400", 5), ("40.0%", "1.615", 13), "Keep your gears.")
   })
 }
 
 test "the fixed stage isn't added to the present gears" with scenarios {
-  search = "--width 22 --line 0.28 --teeth 12-60 --fixed 8:1 --turns 12-14 --sweeps 6 --top 2"
+  search = "--teeth 12-60 --fixed 8:1 --turns 12-14 --sweeps 6 --top 2"
   pick: Figures = ("40.0%", "12.706", 17)
   with_tool(() => {
-    expect added_by("8:1,56:33", search)
+    expect added_by("8:1,56:33", width_22, search)
       == advised("8:1,56:33", ("35.7%", "13.576", 33), pick, "Change to 8:1,27:17.")
-    expect added_by("216:17", search) == advised("216:17", pick, pick, "Keep your gears.")
+    expect added_by("216:17", width_22, search) == advised("216:17", pick, pick, "Keep your gears.")
   })
 }
 
 test "a present train is compared with the best of two stages" with scenarios {
-  search = "--width 22 --line 0.28 --teeth 12-60 --stages 2 --turns 18-20 --sweeps 5 --top 1"
+  search = "--teeth 12-60 --stages 2 --turns 18-20 --sweeps 5 --top 1"
   with_tool(() => {
-    expect added_by("60:14,54:12", search)
+    expect added_by("60:14,54:12", width_22, search)
       == advised("60:14,54:12", ("40.0%", "19.286", 7), ("40.5%", "19.288", 52), "Keep your gears.")
   })
 }
@@ -734,9 +749,9 @@ test "rejected gears aren't kept, however even they are" with scenarios {
   // 79:24 is as even as 31:24, but its closest passes are only 1.670 mm apart.
   mine: Figures = ("41.1%", "3.292", 24)
   with_tool(() => {
-    expect added_by("79:24", "{small_search} --clearance 1.67")
+    expect added_by("79:24", travel_22, "{small_search} --clearance 1.67")
       == advised("79:24", mine, small_pick, "Keep your gears.")
-    expect added_by("79:24", "{small_search} --clearance 1.671")
+    expect added_by("79:24", travel_22, "{small_search} --clearance 1.671")
       == advised("79:24", mine, small_pick, "Yours are rejected at sweep 3.\nChange to 31:24.")
   })
 }
@@ -744,10 +759,14 @@ test "rejected gears aren't kept, however even they are" with scenarios {
 test "gears outside --turns aren't kept, however even they are" with scenarios {
   // 41:32 makes 1.28125 turns a sweep, and 79:24 makes a little less than 3.292.
   with_tool(() => {
-    expect added_by("41:32", "{small_search} --turns 1.281-2").ends_with("Keep your gears.\n")
-    expect added_by("41:32", "{small_search} --turns 1.282-2").ends_with("Change to 31:24.\n")
-    expect added_by("79:24", "{small_search} --turns 1-3.292").ends_with("Keep your gears.\n")
-    expect added_by("79:24", "{small_search} --turns 1-3.291").ends_with("Change to 31:24.\n")
+    expect added_by("41:32", travel_22, "{small_search} --turns 1.281-2")
+      .ends_with("Keep your gears.\n")
+    expect added_by("41:32", travel_22, "{small_search} --turns 1.282-2")
+      .ends_with("Change to 31:24.\n")
+    expect added_by("79:24", travel_22, "{small_search} --turns 1-3.292")
+      .ends_with("Keep your gears.\n")
+    expect added_by("79:24", travel_22, "{small_search} --turns 1-3.291")
+      .ends_with("Change to 31:24.\n")
   })
 }
 
@@ -801,7 +820,7 @@ test "the advice is the model's, on a spool where gears can pass" with scenarios
 test "the present stages are printed in the order given" with scenarios {
   present = each("41:32,9:9", "9:9,41:32", "82:64,9:9,7:7")
   with_tool(() => {
-    expect added_by(present, small_search)
+    expect added_by(present, travel_22, small_search)
       .starts_with("\nYour gears {present} have an evenness of 39.1%, ")
   })
 }
@@ -811,16 +830,16 @@ test "as the present gears, a listed train has the figures that the list gives i
   given: [FewTeeth; 3],
 ) with scenarios {
   teeth = given.map(count => "{count}").join(",")
-  search = "{asked.options()} --teeth {teeth} --stages 2 --fixed 69:4"
+  search = "--teeth {teeth} --stages 2 --fixed 69:4"
   with_tool(() => {
-    listed = run_command(search)
+    listed = run(asked.options(), search)
     if listed.exit_code != 0 { return }
     rows = listed.stdout.lines()[4..]
     [_, _, pick_turns, _, _, _, pick_repeat, ..] =
       rows[0].words().list() else panic("the best choice is listed")
     for row in rows {
       [_, train, turns, evenness, _, _, repeat, ..] = row.words().list() else break
-      added = added_by(train, search)
+      added = added_by(train, asked.options(), search)
       expect added.starts_with("\nYour gears {train} have an evenness of {evenness}, ")
       expect added.contains(
         "\nYours make {turns} turns a sweep and repeat at sweep {repeat}.\n"
@@ -832,7 +851,7 @@ test "as the present gears, a listed train has the figures that the list gives i
 
 test "gears that pass are kept if no ratio keeps the clearance" with scenarios {
   with_tool(() => {
-    expect added_by("55:34", "--width 22 --line 0.28 --teeth 12-20 --sweeps 30")
+    expect added_by("55:34", width_22, "--teeth 12-20 --sweeps 30")
       == "\nYour gears 55:34 have an evenness of 33.3%.\n"
         + "Yours make 1.618 turns a sweep and repeat at sweep 34.\nKeep your gears.\n"
   })
@@ -851,7 +870,7 @@ test "gears that pass are kept if no others make the turns" with scenarios {
     """
 
   with_tool(() => {
-    expect run_22("--teeth 12-60 --turns 6-7 --present 8:1,14:17")
+    expect run(width_22, "--teeth 12-60 --turns 6-7 --present 8:1,14:17")
       == CommandResult { exit_code: 1, stdout }
   })
 }
@@ -874,14 +893,14 @@ test "with no best choice, both reasons stand in place of the advice" with scena
     """
 
   with_tool(() => {
-    expect run_22("--teeth 12-20 --sweeps 30 --turns 1-1.5 --top 1 --present 50:20")
+    expect run(width_22, "--teeth 12-20 --sweeps 30 --turns 1-1.5 --top 1 --present 50:20")
       == CommandResult { exit_code: 1, stdout }
   })
 }
 
 test "gears that pass are kept after a list of rejected ratios" with scenarios {
   with_tool(() => {
-    expect added_by("55:34", "--width 22.25 --line 0.25 --teeth 20,50")
+    expect added_by("55:34", travel_22, "--teeth 20,50")
       == "\nYour gears 55:34 have an evenness of 37.5%.\n"
         + "Yours make 1.618 turns a sweep and repeat at sweep 34.\nKeep your gears.\n"
   })
@@ -890,22 +909,25 @@ test "gears that pass are kept after a list of rejected ratios" with scenarios {
 test "a malformed or oversized --present is refused" with scenarios {
   present = each("55", "55:0", "55:21,", "2:1,2:1,2:1,2:1")
   with_tool(() => {
-    expect run("--teeth 21,55 --present {present}") == malformed_train("--present")
-    expect run("--teeth 21,55 --present 1001:1000,1000:999") == oversized_train("--present")
+    expect run(travel_22, "--teeth 21,55 --present {present}") == malformed_train("--present")
+    expect run(travel_22, "--teeth 21,55 --present 1001:1000,1000:999")
+      == oversized_train("--present")
   })
 }
 
 test "--present is refused with --gears" with scenarios {
   with_tool(() => {
-    expect run("--gears 55:21 --present 55:34 {each("", "--teeth 21,55", "--turns 1-2")}")
-      == refusal("--present can't be given with --gears")
+    expect run(
+      travel_22,
+      "--gears 55:21 --present 55:34 {each("", "--teeth 21,55", "--turns 1-2")}",
+    ) == refusal("--present can't be given with --gears")
   })
 }
 
 test "the last --present counts" with scenarios {
-  search = "--width 22.25 --line 0.25 --teeth 13,21,34,55 --sweeps 6 --top 1"
+  search = "--teeth 13,21,34,55 --sweeps 6 --top 1"
   with_tool(() => {
-    expect added_by("{each("50:20", "1:2")} --present 55:21", search)
+    expect added_by("{each("50:20", "1:2")} --present 55:21", travel_22, search)
       == advised("55:21", ("37.5%", "2.619", 21), ("37.5%", "1.618", 34), "Keep your gears.")
   })
 }
@@ -934,14 +956,14 @@ test "a stage may speed the guide up" with scenarios {
     """
 
   with_tool(() => {
-    expect run_22("--gears 8:1,14:17 --sweeps 4") == CommandResult { stdout }
+    expect run(width_22, "--gears 8:1,14:17 --sweeps 4") == CommandResult { stdout }
   })
 }
 
 test "the present gears may have a stage that speeds the guide up" with scenarios {
   with_tool(() => {
-    expect added_by("8:1,14:17", small_search)
-      == added_by("112:17", small_search).replace("112:17", "8:1,14:17")
+    expect added_by("8:1,14:17", travel_22, small_search)
+      == added_by("112:17", travel_22, small_search).replace("112:17", "8:1,14:17")
   })
 }
 
@@ -949,9 +971,9 @@ test "gears that make less than one turn are refused as that" with scenarios {
   // The last is also over the limit.
   train = each("21:55", "2:1,14:29", "1:1000000,1:1000000,1:1000000", "1001:1001,1000:1001")
   with_tool(() => {
-    expect run_22("--gears {train}") == too_few_turns("--gears")
-    expect run_22("--teeth 12-60 --present {train}") == too_few_turns("--present")
-    expect run_22("--teeth 12-60 --fixed 1:8") == too_few_turns("--fixed")
+    expect run(width_22, "--gears {train}") == too_few_turns("--gears")
+    expect run(width_22, "--teeth 12-60 --present {train}") == too_few_turns("--present")
+    expect run(width_22, "--teeth 12-60 --fixed 1:8") == too_few_turns("--fixed")
   })
 }
 
@@ -986,7 +1008,7 @@ test "after a fixed stage, a pair may speed the guide up" with scenarios {
     """
 
   with_tool(() => {
-    expect run_22("--teeth 12-60 --fixed 40:1 --turns 18-20 --sweeps 5 --top 3")
+    expect run(width_22, "--teeth 12-60 --fixed 40:1 --turns 18-20 --sweeps 5 --top 3")
       == CommandResult { stdout }
   })
 }
@@ -994,7 +1016,7 @@ test "after a fixed stage, a pair may speed the guide up" with scenarios {
 test "a repeat just after the chosen sweeps is shown, and doesn't change the advice"
     with scenarios {
   with_tool(() => {
-    expect added_by("9:7", "--width 22 --line 0.28 --teeth 12-60 --sweeps 6")
+    expect added_by("9:7", width_22, "--teeth 12-60 --sweeps 6")
       == advised("9:7", ("40.0%", "1.286", 7), ("41.3%", "1.293", 41), "Keep your gears.")
   })
 }
@@ -1031,7 +1053,7 @@ test "gears that are outside --turns are said to be" with scenarios {
     """
 
   with_tool(() => {
-    expect run("--teeth 24-31 --sweeps 3 --turns 1-1.25 --top 1 --present 41:32")
+    expect run(travel_22, "--teeth 24-31 --sweeps 3 --turns 1-1.25 --top 1 --present 41:32")
       == CommandResult { stdout }
   })
 }
@@ -1070,7 +1092,7 @@ test "gears that lay every pass on the last aren't kept, even with no clearance"
     """
 
   with_tool(() => {
-    expect run_22("--teeth 3-6 --sweeps 6 --clearance 0 --top 1 --present 1:1")
+    expect run(width_22, "--teeth 3-6 --sweeps 6 --clearance 0 --top 1 --present 1:1")
       == CommandResult { stdout }
   })
 }
@@ -1079,18 +1101,18 @@ test "gears aren't kept if they repeat in the chosen sweeps, and before the best
     with scenarios {
   // In each search, no ratio is more than 2.0 points ahead.
   with_tool(() => {
-    expect added_by("1:1", "--width 22 --line 0.28 --teeth 12-60 --sweeps 60 --clearance 0")
+    expect added_by("1:1", width_22, "--teeth 12-60 --sweeps 60 --clearance 0")
       == advised("1:1", ("0.0%", "1.000", 1), ("0.0%", "1.017", 59), "Change to 60:59.")
 
     // The last sweep counts.
-    search = "--width 22 --line 0.28 --teeth 59,60 --clearance 0"
-    expect added_by("6:5", "{search} --sweeps 5").ends_with("Change to 60:59.\n")
-    expect added_by("6:5", "{search} --sweeps 4").ends_with("Keep your gears.\n")
+    search = "--teeth 59,60 --clearance 0"
+    expect added_by("6:5", width_22, "{search} --sweeps 5").ends_with("Change to 60:59.\n")
+    expect added_by("6:5", width_22, "{search} --sweeps 4").ends_with("Keep your gears.\n")
 
     // These repeat a sweep before the best choice, with it and after it.
-    expect added_by("59:58", "{search} --sweeps 60").ends_with("Change to 60:59.\n")
-    expect added_by("61:59", "{search} --sweeps 60").ends_with("Keep your gears.\n")
-    expect added_by("61:60", "{search} --sweeps 60").ends_with("Keep your gears.\n")
+    expect added_by("59:58", width_22, "{search} --sweeps 60").ends_with("Change to 60:59.\n")
+    expect added_by("61:59", width_22, "{search} --sweeps 60").ends_with("Keep your gears.\n")
+    expect added_by("61:60", width_22, "{search} --sweeps 60").ends_with("Keep your gears.\n")
   })
 }
 
@@ -1107,7 +1129,7 @@ test "with no clearance and no best choice, gears that repeat are kept" with sce
     """
 
   with_tool(() => {
-    expect run_22("--teeth 12-60 --turns 6-7 --clearance 0 --present 6:1")
+    expect run(width_22, "--teeth 12-60 --turns 6-7 --clearance 0 --present 6:1")
       == CommandResult { exit_code: 1, stdout }
   })
 }
@@ -1142,7 +1164,7 @@ test "a ratio that's rejected at the last sweep has all of its layers" with scen
     """
 
   with_tool(() => {
-    expect run("--gears 55:21 --sweeps 8 --clearance 0.801")
+    expect run(travel_22, "--gears 55:21 --sweeps 8 --clearance 0.801")
       == CommandResult { exit_code: 1, stdout }
   })
 }
@@ -1168,7 +1190,7 @@ test "three stages are judged as their products, and --top changes nothing" with
     """
 
   with_tool(() => {
-    expect run_22("--gears 10:20,9:1,5:9 --sweeps 4 --top 1")
+    expect run(width_22, "--gears 10:20,9:1,5:9 --sweeps 4 --top 1")
       == CommandResult { exit_code: 1, stdout }
   })
 }
@@ -1209,7 +1231,7 @@ test "both reasons come before the advice to change" with scenarios {
 
   search = "--teeth 24-27 --teeth 26-31 --sweeps 3 --top 1"
   with_tool(() => {
-    expect run("{search} --clearance 1.671 --turns 1-3.291 --present 79:24")
+    expect run(travel_22, "{search} --clearance 1.671 --turns 1-3.291 --present 79:24")
       == CommandResult { stdout }
   })
 }
@@ -1247,7 +1269,7 @@ test "the best choice is kept with its pairs in the other order" with scenarios 
 
   search = "--teeth 12,20,60 --stages 2 --turns 1.8-1.8"
   with_tool(() => {
-    expect run("{search} --sweeps 4 --fixed 1:1 --present 1:1,60:20,12:20")
+    expect run(travel_22, "{search} --sweeps 4 --fixed 1:1 --present 1:1,60:20,12:20")
       == CommandResult { stdout }
   })
 }
@@ -1265,7 +1287,7 @@ test "gears outside --turns aren't kept, even if no others make the turns" with 
     """
 
   with_tool(() => {
-    expect run("--teeth 12,20,60 --stages 2 --turns 1.8-1.8 --sweeps 4 --present 55:34")
+    expect run(travel_22, "--teeth 12,20,60 --stages 2 --turns 1.8-1.8 --sweeps 4 --present 55:34")
       == CommandResult { exit_code: 1, stdout }
   })
 }
@@ -1283,6 +1305,7 @@ test "a fixed stage and one tooth count make one train" with scenarios {
     """
 
   with_tool(() => {
-    expect run_22("--teeth 12 --fixed 8:1 --sweeps 1") == CommandResult { exit_code: 1, stdout }
+    expect run(width_22, "--teeth 12 --fixed 8:1 --sweeps 1")
+      == CommandResult { exit_code: 1, stdout }
   })
 }
