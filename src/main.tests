@@ -1,6 +1,6 @@
 // These tests run the real main on a simulated machine.
 import server/scenarios { CommandResult, run_command }
-import ./gears { Stage, Teeth }
+import ./gears { Stage }
 import ./lay { Millimeters }
 import ./model { FewSweeps, FewTeeth, Request, SmallGear, SmallTop, TinyGear, gears_of }
 import ./model_report
@@ -226,15 +226,13 @@ fn expect_report_of_train(asked: Asked, stages: [Stage]) {
   }
 }
 
-// Each list is given by a --teeth of its own.
-fn expect_report_of_counts(asked: Asked, lists: [List<Teeth>], top: SmallTop?) {
-  counts = Set.of(lists.flat_map(list => list)).keys()
-  teeth = lists.map(list => "--teeth {list.map(count => "{count}").join(",")}").join(" ")
-  expect_report(asked, teeth, Request { counts }, top)
-}
+// The counts are given by one --teeth, or by one for each `list_size` of them.
+fn expect_report_of_search(asked: Asked, request: Request, top: SmallTop?, list_size: Int? = none) {
+  var options = asked.options()
+  for list in request.counts.chunks(list_size else request.counts.size) {
+    options.add(" --teeth {list.map(count => "{count}").join(",")}")
+  }
 
-fn expect_report_of_request(asked: Asked, request: Request, top: SmallTop?) {
-  var options = "--teeth {request.counts.map(count => "{count}").join(",")}"
   if request.stages != 1 { options.add(" --stages {request.stages}") }
   if request.fixed is some(fixed) { options.add(" --fixed {model.name([fixed])}") }
   if request.present is some(present) { options.add(" --present {model.name(present)}") }
@@ -242,12 +240,8 @@ fn expect_report_of_request(asked: Asked, request: Request, top: SmallTop?) {
     options.add(" --turns {F64(low) / 1000.0}-{F64(high) / 1000.0}")
   }
 
-  expect_report(asked, options, request, top)
-}
-
-fn expect_report(asked: Asked, options: Str, request: Request, top: SmallTop?) {
-  top_option = top.map(rows => " --top {rows}") else ""
-  expect run_command("{asked.options()} {options}{top_option}") == CommandResult {
+  if top is some(rows) { options.add(" --top {rows}") }
+  expect run_command(options) == CommandResult {
     exit_code: if model.accepted(asked.design(), request) > 0 { 0 } else { 1 },
     stdout: model_report.of_request(asked.design(), request, top else 10),
   }
@@ -283,8 +277,8 @@ test "a ranking's whole report is the model's" (
   rest: List<SmallGear>,
   top: SmallTop?,
 ) with scenarios {
-  given = ([first] + rest.first_items(7)).map(count => Teeth(count))
-  with_tool(() => expect_report_of_counts(asked, [given], top))
+  request = Request { counts: [first] + rest.first_items(7) }
+  with_tool(() => expect_report_of_search(asked, request, top))
 }
 
 type ListSize = Int where 1 <= it <= 4
@@ -294,9 +288,7 @@ test "every count is ranked, however the counts are split into lists" (
   counts: [SmallGear; 6],
   list_size: ListSize,
 ) with scenarios {
-  var lists = List<List<Teeth>>()
-  for chunk in counts.chunks(list_size) { lists.push(chunk.map(count => Teeth(count))) }
-  with_tool(() => expect_report_of_counts(asked, lists, none))
+  with_tool(() => expect_report_of_search(asked, Request { counts }, none, list_size))
 }
 
 test "the table of gaps mentions later sweeps only if there are some" with scenarios {
@@ -310,7 +302,7 @@ test "the table of gaps mentions later sweeps only if there are some" with scena
 test "ten ratios are listed unless --top is given, with the rejected ones last" with scenarios {
   // These gears make 11 ratios, of which 6 keep a clearance of 0.9 mm.
   asked = Asked { line: 25, spare: 2200, clearance: 90, sweeps: none }
-  with_tool(() => expect_report_of_counts(asked, [[13, 17, 21, 34, 55]], none))
+  with_tool(() => expect_report_of_search(asked, Request { counts: [13, 17, 21, 34, 55] }, none))
 }
 
 test "a long table of repeats is the model's" with scenarios {
@@ -418,14 +410,13 @@ fn narrowed(request: Request, ends: [(u8, Nudge)]) -> Request {
 
 test "the report of a range is the model's" (
   asked: Asked,
-  given: [SmallGear; 6],
+  counts: [SmallGear; 6],
   worm: (TinyGear, TinyGear)?,
   ends: [(u8, Nudge); 2],
   top: SmallTop?,
 ) with scenarios {
-  counts = Set.of(given.map(count => Teeth(count))).keys()
   request = Request { counts, fixed: worm.map(((one, other)) => gears_of(one, other)) }
-  with_tool(() => expect_report_of_request(asked, narrowed(request, ends), top))
+  with_tool(() => expect_report_of_search(asked, narrowed(request, ends), top))
 }
 
 test "a malformed --turns is refused" with scenarios {
@@ -601,15 +592,14 @@ test "two pairs follow a fixed stage only where one won't do" with scenarios {
 
 test "the report of two stages is the model's" (
   asked: Asked,
-  given: [TinyGear; 4],
+  counts: [TinyGear; 4],
   worm: (TinyGear, TinyGear)?,
   ends: [(u8, Nudge); 2]?,
   top: SmallTop?,
 ) with scenarios {
-  counts = Set.of(given.map(count => Teeth(count))).keys()
   whole = Request { counts, stages: 2, fixed: worm.map(((one, other)) => gears_of(one, other)) }
   request = if ends is some(both) { narrowed(whole, both) } else { whole }
-  with_tool(() => expect_report_of_request(asked, request, top))
+  with_tool(() => expect_report_of_search(asked, request, top))
 }
 
 test "a second pair can make up for a first that's below one turn by itself" with scenarios {
@@ -772,34 +762,30 @@ test "gears outside --turns aren't kept, however even they are" with scenarios {
 
 test "the report with a present pair is the model's" (
   asked: Asked,
-  given: [SmallGear; 6],
+  counts: [SmallGear; 6],
   one: FewTeeth,
   other: FewTeeth,
   top: SmallTop?,
 ) with scenarios {
-  counts = Set.of(given.map(count => Teeth(count))).keys()
   request = Request { counts, present: [gears_of(one, other)] }
-  with_tool(() => expect_report_of_request(asked, request, top))
+  with_tool(() => expect_report_of_search(asked, request, top))
 }
 
 type StageCount = Int where 1 <= it <= 3
 
 test "the report with a present train and a range is the model's" (
   asked: Asked,
-  given: [SmallGear; 6],
+  counts: [SmallGear; 6],
   worm: (TinyGear, TinyGear)?,
   ends: [(u8, Nudge); 2],
   pairs: [(TinyGear, TinyGear); 3],
   stages: StageCount,
 ) with scenarios {
-  request = Request {
-    counts: Set.of(given.map(count => Teeth(count))).keys(),
-    fixed: worm.map(((one, other)) => gears_of(one, other)),
-  }
+  request = Request { counts, fixed: worm.map(((one, other)) => gears_of(one, other)) }
 
   with_tool(() => {
     present = usable(model.stages_of(pairs.first_items(stages)))
-    expect_report_of_request(asked, Request { ..narrowed(request, ends), present }, none)
+    expect_report_of_search(asked, Request { ..narrowed(request, ends), present }, none)
   })
 }
 
@@ -811,7 +797,7 @@ test "the advice is the model's, on a spool where gears can pass" with scenarios
     for turns in ranges {
       for (guide, spool) in [(1, 1), (5, 4), (7, 5), (9, 7), (11, 9), (21, 13), (55, 21)] {
         present = [Stage { guide, spool }]
-        expect_report_of_request(asked, Request { counts: [5, 7, 8, 9], turns, present }, 1)
+        expect_report_of_search(asked, Request { counts: [5, 7, 8, 9], turns, present }, 1)
       }
     }
   })

@@ -1,6 +1,6 @@
 // A slow, plain model for the tests. It turns the gears a tooth at a time, and knows nothing of
 // continued fractions.
-import ./gears { Gears, Stage, Teeth }
+import ./gears { Gears, Stage }
 import ./lay { Design, Millimeters }
 
 pub type FewTeeth = Int where 1 <= it <= 120
@@ -136,9 +136,9 @@ pub fn first_clash(design: Design, gears: Gears) -> Int? {
   closest_line(design, gears)[1..].find_where(apart => apart < design.clearance).map(at => at + 1)
 }
 
-// What the designer has, and wants. The turns are in thousandths.
+// What the designer has, and wants. A count may be given twice, and the turns are in thousandths.
 pub data Request {
-  counts: List<Teeth>,
+  counts: List<Int>,
   stages: Int = 1,
   fixed: Stage? = none,
   turns: (Int, Int)? = none,
@@ -147,9 +147,10 @@ pub data Request {
 
 // The stages of every train that makes at least one turn, and is in range.
 pub fn trains(request: Request) -> List<List<Stage>> {
+  counts = Set.of(request.counts).keys().sorted()
   var pairs = List<Stage>()
-  for guide in request.counts.sorted() {
-    for spool in request.counts.sorted() {
+  for guide in counts {
+    for spool in counts {
       if request.fixed is not none or spool <= guide { pairs.push(Stage { guide, spool }) }
     }
   }
