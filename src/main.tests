@@ -2,7 +2,7 @@
 import server/scenarios { CommandResult, run_command }
 import ./gears { Stage }
 import ./lay { Millimeters }
-import ./model { FewSweeps, FewTeeth, Request, SmallGear, SmallTop, TinyGear, gears_of }
+import ./model { FewSweeps, FewTeeth, Request, SmallGear, SmallTop, StageCount, TinyGear, gears_of }
 import ./model_report
 
 fn with_tool(scene: fn()) { scenarios.run(main, autostart: false, scene) }
@@ -104,6 +104,12 @@ test "a number that's out of range is refused" with scenarios {
       == refusal("--clearance: has to be from 0 to 1000000 mm")
     expect run(travel_22, "--gears 55:21 --sweeps {each(0, 1_000_001)}")
       == refusal("--sweeps: has to be from 1 to 1000000")
+    expect run(travel_22, "--teeth 21,55 --top 0") == refusal("--top: has to be at least 1")
+  })
+}
+
+test "a malformed or oversized --gears is refused" with scenarios {
+  with_tool(() => {
     expect run(travel_22, "--gears {each("55:21,", "2:1,2:1,2:1,2:1")}")
       == malformed_train("--gears")
     expect run(travel_22, "--gears 1001:1000,1000:999") == oversized_train("--gears")
@@ -163,7 +169,11 @@ test "the gears have to be given in one way" with scenarios {
   with_tool(() => {
     expect run(travel_22, each("", "--teeth 21,55 --gears 55:21"))
       == refusal("give either --teeth or --gears")
-    expect run(travel_22, "--teeth 21,55 --top 0") == refusal("--top: has to be at least 1")
+  })
+}
+
+test "a falling range of --teeth is refused" with scenarios {
+  with_tool(() => {
     expect run(travel_22, "--teeth 20-12") == refusal(
       "--teeth has to list tooth counts from 1 to 1000000, or rising ranges of them, as in 12-20,34,55"
     )
@@ -252,14 +262,18 @@ test "a pair's whole report is the model's" (asked: Asked, one: FewTeeth, other:
   with_tool(() => expect_report_of_train(asked, [gears_of(one, other)]))
 }
 
-// Stages that make less than one turn have to be refused. They're then turned around, so that every
-// draw gives a train to go on with.
-fn usable(stages: [Stage]) -> List<Stage> {
-  if model.makes_a_turn(stages) { return copy stages }
-  expect run(travel_22, "--gears {model.name(stages)}") == too_few_turns("--gears")
-  expect run(travel_22, "--teeth 21,55 --present {model.name(stages)}")
-    == too_few_turns("--present")
-  stages.map(stage => Stage { guide: stage.spool, spool: stage.guide })
+test "any train that makes less than one turn is refused" (
+  pairs: [(TinyGear, TinyGear); 3],
+  size: StageCount,
+) with scenarios {
+  drawn = model.stages_of(pairs.first_items(size))
+  stages = if model.makes_a_turn(drawn) { model.turned_around(drawn) } else { drawn }
+  if model.makes_a_turn(stages) { return }  // It makes exactly one, either way round.
+  train = model.name(stages)
+  with_tool(() => {
+    expect run(travel_22, "--gears {train}") == too_few_turns("--gears")
+    expect run(travel_22, "--teeth 21,55 --present {train}") == too_few_turns("--present")
+  })
 }
 
 test "a train's whole report is the model's, whichever way round its stages are" (
@@ -267,8 +281,8 @@ test "a train's whole report is the model's, whichever way round its stages are"
   counts: [(TinyGear, TinyGear); 3],
   has_three: Bool,
 ) with scenarios {
-  stages = model.stages_of(counts.first_items(if has_three { 3 } else { 2 }))
-  with_tool(() => expect_report_of_train(asked, usable(stages)))
+  stages = model.train_of(counts.first_items(if has_three { 3 } else { 2 }))
+  with_tool(() => expect_report_of_train(asked, stages))
 }
 
 test "a ranking's whole report is the model's" (
@@ -771,8 +785,6 @@ test "the report with a present pair is the model's" (
   with_tool(() => expect_report_of_search(asked, request, top))
 }
 
-type StageCount = Int where 1 <= it <= 3
-
 test "the report with a present train and a range is the model's" (
   asked: Asked,
   counts: [SmallGear; 6],
@@ -783,10 +795,9 @@ test "the report with a present train and a range is the model's" (
 ) with scenarios {
   request = Request { counts, fixed: worm.map(((one, other)) => gears_of(one, other)) }
 
-  with_tool(() => {
-    present = usable(model.stages_of(pairs.first_items(stages)))
-    expect_report_of_search(asked, Request { ..narrowed(request, ends), present }, none)
-  })
+  present = model.train_of(pairs.first_items(stages))
+  whole = Request { ..narrowed(request, ends), present }
+  with_tool(() => expect_report_of_search(asked, whole, none))
 }
 
 // Drawn spools reject most gears, so this tries every mix of the things that the advice goes by.

@@ -7,6 +7,7 @@ pub type FewTeeth = Int where 1 <= it <= 120
 pub type FewSweeps = Int where 1 <= it <= 40
 pub type SmallGear = Int where 1 <= it <= 30
 pub type TinyGear = Int where 1 <= it <= 9
+pub type StageCount = Int where 1 <= it <= 3
 pub type SmallTop = Int where 1 <= it <= 12
 
 pub fn gears_of(one: FewTeeth, other: FewTeeth) -> Gears {
@@ -26,6 +27,16 @@ fn products(stages: [Stage]) -> (Int, Int) {
 pub fn makes_a_turn(stages: [Stage]) -> Bool {
   (guide, spool) = products(stages)
   guide >= spool
+}
+
+pub fn turned_around(stages: [Stage]) -> List<Stage> {
+  stages.map(stage => Stage { guide: stage.spool, spool: stage.guide })
+}
+
+// The stages, turned around if they make less than one turn, so that every draw gives a train.
+pub fn train_of(counts: [(TinyGear, TinyGear)]) -> List<Stage> {
+  stages = stages_of(counts)
+  if makes_a_turn(stages) { stages } else { turned_around(stages) }
 }
 
 // A train is judged as the one pair whose counts are the products.
