@@ -1,12 +1,6 @@
 import ./gears { Stage }
 import ./model { FewSweeps, FewTeeth, gears_of }
-
-// The guide travels 22 mm each way, so with 55 teeth it moves 0.8 mm for each.
-fn design(clearance: Length, sweeps: Sweeps) -> Design {
-  Design { width: 22.25, line: 0.25, clearance, sweeps }
-}
-
-const golden = Stage { guide: 55, spool: 21 }
+import ./samples { design, golden }
 
 expect design(1, 1).along_spool(golden, 3) == 2.4
 expect design(1, 1).along_spool(Stage { guide: 3, spool: 2 }, 1) == 14.666

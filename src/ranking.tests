@@ -1,12 +1,9 @@
 import ./gears { Teeth }
 import ./model { FewSweeps, Request, SmallGear, SmallTop }
+import ./samples { design }
 import ./tooth_counts { ToothCounts }
 import ./train { Gearing }
 import ./turns { TurnsRange }
-
-fn design(clearance: lay.Length, sweeps: Sweeps) -> Design {
-  Design { width: 22.25, line: 0.25, clearance, sweeps }
-}
 
 fn among(counts: [Teeth]) -> Search {
   lists = counts.map(count => ToothCounts.read("{count}") else panic("a count is a list"))

@@ -1,5 +1,6 @@
 import ./gears { Stage }
 import ./model { FewSweeps, FewTeeth, gears_of }
+import ./samples { golden }
 import ./tooth_counts { ToothCounts }
 
 expect expansion(Stage { guide: 60, spool: 20 }) == "[3]"
@@ -7,10 +8,8 @@ expect expansion(Stage { guide: 415, spool: 93 }) == "[4; 2, 6, 7]"
 expect turns_per_sweep(Stage { guide: 5, spool: 3 }) == 1.667
 expect turns_per_sweep(Stage { guide: 17, spool: 16 }) == 1.063  // It's 1.0625.
 
-const golden = Stage { guide: 55, spool: 21 }
-
 // Sweep 3 misses the start by 2.4 mm, and sweep 8 by 0.8 mm.
-const roomy = Design { width: 22.25, line: 0.25, clearance: 3, sweeps: 10 }
+const roomy = samples.design(3, 10)
 
 test "a rejection gives the distance at the sweep that it names" {
   expect verdict(roomy, golden) == "Rejected: sweep 3 lands 2.400 mm from the first pass."
