@@ -3,9 +3,9 @@ part proofs/same_ratio, proofs/shortlist
 
 import ./fraction { Approach, is_first_return }
 import ./gaps { Percent }
-import ./gears { Gears, Stage, Sweeps, distance, max_count, position, position_scales, same_ratio }
+import ./gears { Gears, Sweeps, distance, max_count, position, position_scales, same_ratio }
 import ./lay { Design, clash, is_first_clash, keeps_clear }
-import ./search { Search, is_among, times_in }
+import ./search { Search, times_in }
 import ./train { Bulk, Train, is_simpler, simpler_has_less_bulk }
 
 pub type Top = Int where it >= 1, "has to be at least 1"
@@ -28,6 +28,8 @@ pub spec fn is_judged_fairly(design: Design, choice: Choice) -> Bool {
     and is_first_return(choice.gears, choice.repeat)
 }
 
+// `is_in_order` implies this only if `beats` is right. It's claimed as well, without `beats`, so
+// that no slip there can let a rejected ratio rank above an accepted one.
 spec fn has_accepted_first(choices: [Choice]) -> Bool {
   every at in 1..choices.size {
     choices[at - 1].clash is none or choices[at].clash is not none
@@ -121,49 +123,32 @@ pub fn rank(design: Design, search: Search, top: Top) -> Ranking {
 
   claim never panics
 
-  counts = search.teeth.counts
-  prove counts.size <= max_count
   var tally = Tally { design, top }
   spec var tried: [Train] = []
-  for guide_at, guide in counts {
-    invariant tally.trains <= guide_at * max_count * (1 + max_count)
-
-    prove not counts[..guide_at].has(guide)
-    for spool_at, spool in counts {
-      invariant every train: Train {
-        times_in(tried, train) == Int(
-          search.allows(train)
-            and search.chosen_pairs(train) is some((first, _))
-            and is_among(first, counts[..guide_at], guide, counts[..spool_at])
-        )
-      }
-
-      invariant tally.is_of(tried)
-
-      prove not counts[..spool_at].has(spool)
-      first = Stage { guide, spool }
-      if not search.tries(first) { continue }
-      trains = search.trains_from(first)
-      tally.add_all(trains)
-      spec tried = tried + trains
+  for trains in search.batches() {
+    invariant every train: Train {
+      times_in(tried, train) + Int(_rest.has_left(train)) == Int(search.allows(train))
     }
+
+    invariant tally.is_of(tried)
+    invariant tally.trains + _rest.size() * max_count <= Int.max_value()
+    decreases _rest.size()
+
+    tally.add_all(trains)
+    spec tried = tried + trains
   }
 
   // Every allowed train has now been tried once, and the rest follows from that.
   prove search.is_listed_by(tried)
-  var shortlist = take tally.shortlist
-  prove every choice in shortlist { search.allows(choice.train) }
-  proof fair_repeats_show_ties(design, shortlist)
-  keep_best(edit shortlist, top)
-  proof no_ratio_twice(design, shortlist)
+  prove every choice in tally.shortlist { search.allows(choice.train) }
+  ranking = tally.into_ranking()
+  proof no_ratio_twice(design, ranking.shortlist)
   prove every train: Train {
-    if search.allows(train) { has_its_due(design, shortlist, top, train) }
+    if search.allows(train) { has_its_due(design, ranking.shortlist, top, train) }
   } by {
     prove tried.has(train)
-    gets_its_due(design, shortlist, top, train)
+    gets_its_due(design, ranking.shortlist, top, train)
   }
-
-  ranking = Ranking { trains: tally.trains, accepted: tally.accepted, shortlist }
 
   // The trains that were tried are the listing that the claim asks for.
   prove counts_them_all(design, search, ranking, Listing { trains: tried })
@@ -233,6 +218,21 @@ fn Tally.add(edit self, choice: Choice) {
     keep_best(edit @shortlist, @top)
     @is_full = @shortlist.size == @top
   }
+}
+
+fn Tally.into_ranking(take self) -> Ranking {
+  claim result.trains == old @trains and result.accepted == old @accepted
+  claim every choice in result.shortlist { (old @shortlist).has(choice) }
+  claim result.shortlist.size <= old @top and is_in_order(result.shortlist)
+  claim every rival: Choice {
+    if is_accounted_for(old @shortlist, old @top, rival) {
+      is_accounted_for(result.shortlist, old @top, rival)
+    }
+  }
+
+  proof fair_repeats_show_ties(@design, @shortlist)
+  keep_best(edit @shortlist, @top)
+  Ranking { trains: @trains, accepted: @accepted, shortlist: @shortlist }
 }
 
 // The pick is the train that the output calls the best choice. There's none if none is accepted.

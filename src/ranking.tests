@@ -1,4 +1,4 @@
-import ./gears { Teeth }
+import ./gears { Stage, Teeth }
 import ./model { FewSweeps, Request, SmallGear, SmallTop }
 import ./samples { design }
 import ./tooth_counts { ToothCounts }

@@ -1,4 +1,6 @@
 // Which gear trains the designer wants tried.
+part batches
+
 import ./gears { Gears, Stage, Teeth, max_count }
 import ./tooth_counts { ToothCounts }
 import ./train { Gearing, Train }
@@ -27,9 +29,8 @@ pub fn stays_in_limit(teeth: ToothCounts, stages: Stages, fixed: Gears?) -> Bool
   })
 }
 
-// Whether the pair is tried this way round.
-pub fn Search.tries(self, pair: Stage) -> Bool { @fixed is not none or pair.guide >= pair.spool }
-
+// Whether the pair is of the designer's gears, and is tried this way round. `spools_for` has that
+// rule too. They're kept apart on purpose, or a slip in the search would change its claims as well.
 spec fn Search.can_make(self, pair: Stage) -> Bool {
   @teeth.counts.has(pair.guide)
     and @teeth.counts.has(pair.spool)
@@ -38,7 +39,7 @@ spec fn Search.can_make(self, pair: Stage) -> Bool {
 
 // The one or two pairs that follow any fixed stage, or none if the train isn't of that form. This
 // undoes `gearing`, but doesn't call it, so that a slip there can't change the claims too.
-pub spec fn Search.chosen_pairs(self, train: Train) -> (Stage, Stage?)? {
+spec fn Search.chosen_pairs(self, train: Train) -> (Stage, Stage?)? {
   if @fixed is some(fixed) {
     if train.first == fixed and train.second is some(pair) { return (pair, train.third) }
   } else if train.third is none {
@@ -99,75 +100,6 @@ pub spec fn Search.is_listed_by(self, trains: [Train]) -> Bool {
 
 pub spec fn times_in(trains: [Train], train: Train) -> Int {
   trains.count(listed => listed == train)
-}
-
-// Whether the pair has one of these guides, or else the next guide and one of these spools.
-pub spec fn is_among(pair: Stage, guides: [Teeth], next_guide: Teeth, spools: [Teeth]) -> Bool {
-  guides.has(pair.guide) or (pair.guide == next_guide and spools.has(pair.spool))
-}
-
-// The allowed trains that have this as their first chosen pair.
-pub fn Search.trains_from(self, first: Stage) -> List<Train> {
-  proved require @can_make(first)
-  claim every train: Train {
-    times_in(result, train) == Int(@allows(train) and @chosen_pairs(train)?.0 == first)
-  }
-
-  claim result.size <= 1 + max_count
-  claim never panics
-
-  var trains = List<Train>()
-  if @wanted(@gearing(first, none)) is some(alone) { trains.push(alone) }
-  if @stages == 1 { return trains }
-
-  counts = @teeth.counts
-  prove counts.size <= 1000
-  for guide_at, guide in counts {
-    invariant trains.size <= 1 + 1000 * guide_at
-    invariant every train: Train {
-      times_in(trains, train) == Int(
-        @allows(train)
-          and @chosen_pairs(train)?.0 == first
-          and (if @chosen_pairs(train) is some((_, some(second))) {
-            counts[..guide_at].has(second.guide)
-          })
-      )
-    }
-
-    prove not counts[..guide_at].has(guide)
-    if guide < first.guide { continue }
-    for spool_at, spool in counts {
-      invariant trains.size <= 1 + 1000 * guide_at + spool_at
-      invariant every train: Train {
-        times_in(trains, train) == Int(
-          @allows(train)
-            and @chosen_pairs(train)?.0 == first
-            and (if @chosen_pairs(train) is some((_, some(second))) {
-              is_among(second, counts[..guide_at], guide, counts[..spool_at])
-            })
-        )
-      }
-
-      prove not counts[..spool_at].has(spool)
-      pair = Stage { guide, spool }
-      if not @tries(pair) or (guide == first.guide and spool < first.spool) { continue }
-      if @wanted(@gearing(first, pair)) is some(train) { trains.push(train) }
-    }
-  }
-
-  trains
-}
-
-// The chosen pairs, after any fixed stage.
-fn Search.gearing(self, one: Stage, other: Stage?) -> Gearing {
-  fixed = @fixed else return Gearing { first: one, second: other }
-  Gearing { first: fixed, second: one, third: other }
-}
-
-// The gearing as a train, if it makes at least one turn and is in range.
-fn Search.wanted(self, gearing: Gearing) -> Train? {
-  train = try Train.of(gearing)
-  if @is_in_range(train) { train } else { none }
 }
 
 pub fn Search.is_in_range(self, train: Train) -> Bool {
