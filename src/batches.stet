@@ -4,7 +4,7 @@ part of search
 // All the trains that the search allows, each once.
 pub fn Search.batches(self) -> Batches {
   claim every train: Train { result.has_left(train) == @allows(train) }
-  claim result.size() <= 2 * max_count
+  claim result.size() <= 2 * number_limit
 
   Batches { search: self, pairs: if @stages == 2 { @all_pairs() } else { [] } }
 }
@@ -18,7 +18,7 @@ pub type Batches {
   guides_done: Size = 0,
   pairs_done: Size = 0,
 }
-  claim @guides_done <= @search.teeth.counts.size and @pairs_done <= @pairs.size <= max_count
+  claim @guides_done <= @search.teeth.counts.size and @pairs_done <= @pairs.size <= number_limit
   claim has_no_pair_twice(@pairs)
   claim every pair: Stage {
     @pairs.has(pair) == (@search.stages == 2 and @search.can_make(pair))
@@ -32,7 +32,7 @@ pub Batches is Iterator {
     }
 
     claim if result is some(trains) {
-      @size() < (old self).size() and trains.size <= max_count
+      @size() < (old self).size() and trains.size <= number_limit
     } else {
       every train: Train { not @has_left(train) }
     }
@@ -46,7 +46,7 @@ pub Batches is Iterator {
       }
 
       prove not counts[guide_at + 1..].has(counts[guide_at])
-      prove counts.size <= max_count
+      prove counts.size <= number_limit
       @guides_done += 1
       return @search.trains_with(none, guide_at)
     }
@@ -101,25 +101,25 @@ fn Search.spools_for(self, guide_at: Size) -> [Teeth] {
   if @fixed is none { @teeth.counts[..guide_at + 1] } else { @teeth.counts }
 }
 
-// With two stages, the largest count squared is no more than `max_count`. The counts all differ, so
-// neither is the number of pairs.
+// With two stages, the largest count squared is no more than `number_limit`. The counts all differ,
+// so neither is the number of pairs.
 proof fn two_stages_have_few_pairs(search: Search) {
   spec counts = search.teeth.counts
 
   require search.stages == 2
 
-  claim counts.size * counts.size <= max_count
+  claim counts.size * counts.size <= number_limit
 
   if counts.last() is some(largest) {
     prove counts.size <= largest
-    prove largest * largest <= max_count
+    prove largest * largest <= number_limit
   }
 }
 
 fn Search.all_pairs(self) -> List<Stage> {
   proved require @stages == 2
   claim every pair: Stage { result.has(pair) == @can_make(pair) }
-  claim has_no_pair_twice(result) and result.size <= max_count
+  claim has_no_pair_twice(result) and result.size <= number_limit
 
   counts = @teeth.counts
   var pairs = List<Stage>()
@@ -145,7 +145,7 @@ fn Search.trains_after(self, first: Stage) -> List<Train> {
     times_in(result, train) == Int(@allows(train) and @first_of_two(train) == first)
   }
 
-  claim result.size <= max_count
+  claim result.size <= number_limit
 
   counts = @teeth.counts
   var trains = List<Train>()

@@ -1,16 +1,18 @@
 // The continued fraction of a gear ratio. Its convergents are the sweeps at which the line comes
 // back closer to its start than ever before, and the last of them is the exact repeat.
-import ./gears { Gears, Sweeps, distance, max_count, position }
+import ./gears { Arc, Gears, Sweeps, Teeth, distance, number_limit, position }
 
-pub type Count = Int where 0 <= it <= max_count
+pub type SweepsMade = Int where 0 <= it <= number_limit
+type WholeTurns = Int where 0 <= it <= number_limit
+type Term = Int where 0 <= it <= number_limit
 
 // After `sweeps` sweeps, the spool is `miss` teeth away from having made `turns` whole turns.
-pub data Approach { sweeps: Count, turns: Count, miss: Count }
+pub data Approach { sweeps: SweepsMade, turns: WholeTurns, miss: Arc }
 
 // The continued fraction as far as one of its terms.
 pub type Convergent {
   pub readonly gears: Gears,
-  pub readonly term: Count,
+  pub readonly term: Term,
   pub readonly now: Approach,
   pub readonly prior: Approach,
 
@@ -55,19 +57,19 @@ pub fn Convergent.next(self) -> Convergent? {
 }
 
 // The fraction a + 1 / (b + 1 / (... + 1 / (top / bottom))), for the terms a, b and so on.
-spec fn folded(terms: [Count], top: Int, bottom: Int) -> (Int, Int) {
+spec fn folded(terms: [Term], top: Int, bottom: Int) -> (Int, Int) {
   last = terms.last() else return (top, bottom)
   folded(terms[..terms.size - 1], last * top + bottom, top)
 }
 
-pub fn terms(gears: Gears) -> List<Count> {
-  claim any factor: Count { folded(result, factor, 0) == (gears.guide, gears.spool) }
+pub fn terms(gears: Gears) -> List<Term> {
+  claim any factor: Teeth { folded(result, factor, 0) == (gears.guide, gears.spool) }
 
   // Only one list of terms with that value has this form.
   claim result.size >= 1 and every term in result { term >= 1 }
   claim result.size == 1 or result[result.size - 1] >= 2
 
-  var convergent = first(gears), found: List<Count> = [convergent.term]
+  var convergent = first(gears), found: List<Term> = [convergent.term]
   while convergent.next() is some(next) {
     invariant folded(found, convergent.prior.miss, convergent.now.miss)
       == (gears.guide, gears.spool)

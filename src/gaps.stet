@@ -2,13 +2,15 @@
 // sizes (the three-distance theorem), and one convergent gives them all.
 part proofs/evenness, proofs/three_distances
 
-import ./fraction { Approach, Convergent, Count }
-import ./gears { Gears, Sweeps, distance, position, position_scales, quotients_agree, same_ratio }
+import ./fraction { Approach, Convergent, SweepsMade }
+import ./gears {
+  Arc, Gears, Sweeps, distance, position, position_scales, quotients_agree, same_ratio,
+}
 
-// `count` gaps of the same size.
-pub data Gap { teeth: Count, count: Int }
+// A size of gap, and how many times it occurs around the spool.
+pub data Gap { teeth: Arc, times: Int }
 
-data Neighbor { sweeps: Count, miss: Count }
+data Neighbor { sweeps: SweepsMade, miss: Arc }
 
 // How far it is forward around the spool from one pass to another. Passes that land on the same
 // tooth lie in the order that they were laid, and a pass is a whole turn from itself.
@@ -62,13 +64,13 @@ spec fn widest(gears: Gears, sweeps: Int) -> Int {
 // The gaps between passes 0 to `sweeps`, narrowest first. A pass that lands on another leaves a
 // gap of 0.
 pub fn after(gears: Gears, sweeps: Sweeps) -> List<Gap> {
-  claim result.sum(gap => gap.teeth * gap.count) == gears.spool
-  claim result.sum(gap => gap.count) == sweeps + 1
-  claim 1 <= result.size <= 3 and every gap in result { gap.count >= 1 }
+  claim result.sum(gap => gap.teeth * gap.times) == gears.spool
+  claim result.sum(gap => gap.times) == sweeps + 1
+  claim 1 <= result.size <= 3 and every gap in result { gap.times >= 1 }
   claim every at in 1..result.size { result[at - 1].teeth < result[at].teeth }
 
   // These are the real gaps, and all of them.
-  claim every gap in result { gap.count == gaps_of_size(gears, sweeps, gap.teeth) }
+  claim every gap in result { gap.times == gaps_of_size(gears, sweeps, gap.teeth) }
   claim every pass in 0..=sweeps {
     any gap in result { gap.teeth == gap_after(gears, sweeps, pass) }
   } by {
@@ -92,14 +94,14 @@ pub fn after(gears: Gears, sweeps: Sweeps) -> List<Gap> {
   // The gaps on either side of pass 0 recur beside later passes. The rest are as wide as both.
   passes = sweeps + 1
   tidied(
-    Gap { teeth: near.miss, count: passes - near.sweeps },
-    Gap { teeth: far.miss, count: passes - far.sweeps },
-    Gap { teeth: near.miss + far.miss, count: near.sweeps + far.sweeps - passes },
+    Gap { teeth: near.miss, times: passes - near.sweeps },
+    Gap { teeth: far.miss, times: passes - far.sweeps },
+    Gap { teeth: near.miss + far.miss, times: near.sweeps + far.sweeps - passes },
   )
 }
 
 // The distance between the two closest of passes 0 to `sweeps`.
-pub fn closest_passes(gears: Gears, sweeps: Sweeps) -> Count {
+pub fn closest_passes(gears: Gears, sweeps: Sweeps) -> Arc {
   claim result == narrowest(gears, sweeps)
 
   after(gears, sweeps)[0].teeth
@@ -123,13 +125,13 @@ fn far_neighbor(closest: Convergent, sweeps: Sweeps) -> Neighbor {
 
 // Joins gaps of the same size, and leaves out the widest if there are none of it.
 fn tidied(narrow: Gap, middle: Gap, wide: Gap) -> List<Gap> {
-  proved require narrow.count >= 1 and middle.count >= 1 and wide.count >= 0
+  proved require narrow.times >= 1 and middle.times >= 1 and wide.times >= 0
   proved require narrow.teeth <= middle.teeth <= wide.teeth
-  claim result.sum(gap => gap.teeth * gap.count)
-    == narrow.teeth * narrow.count + middle.teeth * middle.count + wide.teeth * wide.count
-  claim result.sum(gap => gap.count) == narrow.count + middle.count + wide.count
+  claim result.sum(gap => gap.teeth * gap.times)
+    == narrow.teeth * narrow.times + middle.teeth * middle.times + wide.teeth * wide.times
+  claim result.sum(gap => gap.times) == narrow.times + middle.times + wide.times
   claim 1 <= result.size <= 3 and result[0].teeth == narrow.teeth
-  claim every gap in result { gap.count >= 1 }
+  claim every gap in result { gap.times >= 1 }
   claim every at in 1..result.size { result[at - 1].teeth < result[at].teeth }
 
   var gaps: List<Gap> = [narrow]
@@ -139,9 +141,9 @@ fn tidied(narrow: Gap, middle: Gap, wide: Gap) -> List<Gap> {
 }
 
 fn add(edit gaps: List<Gap>, gap: Gap) {
-  if gap.count == 0 { return }
+  if gap.times == 0 { return }
   edit widest = gaps[gaps.size - 1]
-  if widest.teeth == gap.teeth { widest.count += gap.count } else { gaps.push(gap) }
+  if widest.teeth == gap.teeth { widest.times += gap.times } else { gaps.push(gap) }
 }
 
 // 100 means that all the gaps are the same size.

@@ -2,7 +2,7 @@ import ./gears { Stage, Teeth }
 import ./model { FewSweeps, FewTeeth, gears_of }
 
 fn one_by_one(gaps: [Gap]) -> List<Int> {
-  gaps.flat_map(gap => List.filled(gap.count, Int(gap.teeth)))
+  gaps.flat_map(gap => List.filled(gap.times, Int(gap.teeth)))
 }
 
 // The passes begin at teeth 0, 13, 5 and 18.

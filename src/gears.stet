@@ -4,11 +4,14 @@
 // Positions around the spool are counted in teeth of the spool's gear, so they are whole numbers,
 // and one full turn is `spool` teeth.
 
-// With this limit, a product of three counts fits in an Int.
-pub const max_count = 1_000_000
+// The limit on tooth counts, sweeps and turns. With it, a product of three of them fits in an Int.
+pub const number_limit = 1_000_000
 
-pub type Teeth = Int where 1 <= it <= max_count
-pub type Sweeps = Int where 1 <= it <= max_count, "has to be from 1 to 1000000"
+pub type Teeth = Int where 1 <= it <= number_limit
+pub type Sweeps = Int where 1 <= it <= number_limit, "has to be from 1 to 1000000"
+
+// A distance around the spool, in teeth of its gear.
+pub type Arc = Int where 0 <= it <= number_limit
 
 // Two gears of a train. If the guide's is the smaller, the stage speeds the guide up.
 pub data Stage { guide: Teeth, spool: Teeth }

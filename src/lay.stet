@@ -1,8 +1,8 @@
 // Judges a pair of gears on a real spool.
 part proofs/guide
 
-import ./fraction { Count }
-import ./gears { Gears, Sweeps, distance, position }
+import ./fraction
+import ./gears { Arc, Gears, Sweeps, distance, position }
 
 pub type Millimeters = Decimal(3)
 pub type Length = Millimeters where 0 <= it <= 1_000_000, "has to be from 0 to 1000000 mm"
@@ -42,12 +42,12 @@ spec fn go_the_same_way(gears: Gears, one: Int, other: Int) -> Bool {
 
 // Whether a pass gets across a gap of this many teeth, to lie beside the pass that begins there. If
 // the gap is more than half a sweep, it turns back at the flange first.
-pub fn lie_side_by_side(gears: Gears, teeth: Count) -> Bool { 2 * teeth <= gears.guide }
+pub fn lie_side_by_side(gears: Gears, teeth: Arc) -> Bool { 2 * teeth <= gears.guide }
 
 // How far apart two passes lie along the spool, if they're this many teeth apart around it. The
 // guide goes there and back in `guide` teeth. This rounds down, so a distance that's less than the
 // clearance is never shown as equal to it.
-pub fn Design.along_spool(self, gears: Gears, teeth: Count) -> Millimeters {
+pub fn Design.along_spool(self, gears: Gears, teeth: Arc) -> Millimeters {
   proved require lie_side_by_side(gears, teeth)
   claim 0 <= result <= @travel()
   claim every start in 0..=gears.guide {

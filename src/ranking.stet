@@ -3,7 +3,7 @@ part proofs/same_ratio, proofs/shortlist
 
 import ./fraction { Approach, is_first_return }
 import ./gaps { Percent }
-import ./gears { Gears, Sweeps, distance, max_count, position, position_scales, same_ratio }
+import ./gears { Gears, Sweeps, distance, number_limit, position, position_scales, same_ratio }
 import ./lay { Design, clash, is_first_clash, keeps_clear }
 import ./search { Search, times_in }
 import ./train { Bulk, Train, is_simpler, simpler_has_less_bulk }
@@ -131,7 +131,7 @@ pub fn rank(design: Design, search: Search, top: Top) -> Ranking {
     }
 
     invariant tally.is_of(tried)
-    invariant tally.trains + _rest.size() * max_count <= Int.max_value()
+    invariant tally.trains + _rest.size() * number_limit <= Int.max_value()
     decreases _rest.size()
 
     tally.add_all(trains)

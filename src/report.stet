@@ -1,9 +1,9 @@
 // The text that the command prints, apart from the advice on --present, which is in advice.stet.
 // Distances around the spool are exact fractions of a turn, so that a reader can add them up.
 import unicode
-import ./fraction { Count }
+import ./fraction
 import ./gaps
-import ./gears { Gears, Sweeps, distance, position }
+import ./gears { Arc, Gears, Sweeps, distance, position }
 import ./lay { Design, is_first_clash, keeps_clear }
 import ./ranking { Choice, Ranking }
 import ./search { Search }
@@ -128,7 +128,7 @@ fn verdict(design: Design, gears: Gears) -> Text {
   "Rejected: sweep {sweep} lands {apart} mm from the first pass."
 }
 
-fn distance_text(design: Design, gears: Gears, teeth: Count) -> Text {
+fn distance_text(design: Design, gears: Gears, teeth: Arc) -> Text {
   if not lay.lie_side_by_side(gears, teeth) { return "{teeth}/{gears.spool} (full width)" }
   "{teeth}/{gears.spool} ({design.along_spool(gears, teeth)} mm)"
 }
@@ -166,6 +166,6 @@ fn layer(design: Design, gears: Gears, sweep: Sweeps) -> List<Text> {
     "{sweep}",
     "{sweep * gears.guide % gears.spool}/{gears.spool}",
     "{gaps.evenness(between)}%",
-    between.map(gap => "{gap.count} x {distance_text(design, gears, gap.teeth)}").join(" + "),
+    between.map(gap => "{gap.times} x {distance_text(design, gears, gap.teeth)}").join(" + "),
   ]
 }

@@ -1,7 +1,7 @@
 // Which gear trains the designer wants tried.
 part batches
 
-import ./gears { Gears, Stage, Teeth, max_count }
+import ./gears { Gears, Stage, Teeth, number_limit }
 import ./tooth_counts { ToothCounts }
 import ./train { Gearing, Train }
 import ./turns { TurnsRange }
@@ -16,16 +16,16 @@ pub data Search {
   turns: TurnsRange? = none,
 } where stays_in_limit(teeth, stages, fixed)
 
-// Whether the guide counts of every train that could be built multiply to no more than the limit.
+// Whether the guide counts of every train that could be built multiply to `number_limit` or less.
 pub fn stays_in_limit(teeth: ToothCounts, stages: Stages, fixed: Gears?) -> Bool {
   claim result == every one in teeth.counts {
     spec so_far = (fixed?.guide else 1) * one
-    so_far <= max_count
-      and (stages == 1 or every other in teeth.counts { so_far * other <= max_count })
+    so_far <= number_limit
+      and (stages == 1 or every other in teeth.counts { so_far * other <= number_limit })
   }
 
   teeth.counts.all(count => {
-    (fixed?.guide else 1) * count * (if stages == 2 { count } else { 1 }) <= max_count
+    (fixed?.guide else 1) * count * (if stages == 2 { count } else { 1 }) <= number_limit
   })
 }
 

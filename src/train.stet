@@ -1,5 +1,5 @@
 // One to three pairs of gears in a row, which lay line as a single pair would.
-import ./gears { Gears, Stage, max_count }
+import ./gears { Gears, Stage, number_limit }
 
 // The stages, in order. It doesn't record which were fixed and which were chosen, so a train has
 // the same value whether it's read or found.
@@ -9,7 +9,7 @@ pub data Gearing { first: Stage, second: Stage? = none, third: Stage? = none }
 // Gearing that can be judged. The rules are about the whole, so a stage can be either way round.
 pub type Train = Gearing
   where it.guide_product() >= it.spool_product(), "makes less than one turn a sweep",
-    it.guide_product() <= max_count, "has guide counts that multiply to more than 1000000"
+    it.guide_product() <= number_limit, "has guide counts that multiply to more than 1000000"
 
 fn Gearing.guide_product(self) -> Int {
   @first.guide * (@second?.guide else 1) * (@third?.guide else 1)

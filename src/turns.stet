@@ -1,10 +1,12 @@
 // How many turns the spool should make in a sweep.
-import ./gears { Gears, max_count, same_ratio }
+import ./gears { Gears, number_limit, same_ratio }
 
 pub type Turns = Decimal(3)
-pub type Limit = Turns where 1 <= it <= max_count
 
-pub data TurnsRange { low: Limit, high: Limit } where low <= high
+// Either end of --turns.
+pub type RangeEnd = Turns where 1 <= it <= number_limit
+
+pub data TurnsRange { low: RangeEnd, high: RangeEnd } where low <= high
 
 // Compares the exact ratio, and not the one that's printed.
 pub fn TurnsRange.has(self, gears: Gears) -> Bool {
@@ -37,11 +39,11 @@ pub TurnsRange is FromText {
 
   fn read(text: Str) -> TurnsRange? {
     (before, after) = text.cut('-')
-    low = try read_limit(before)
-    high = try read_limit(try after)
+    low = try read_end(before)
+    high = try read_end(try after)
     if low > high { return none }
     TurnsRange { low, high }
   }
 }
 
-fn read_limit(text: Str) -> Limit? { Limit.of(try Turns.read(text.trim())) }
+fn read_end(text: Str) -> RangeEnd? { RangeEnd.of(try Turns.read(text.trim())) }

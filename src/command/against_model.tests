@@ -31,12 +31,12 @@ pub type Nudge = Int where -1 <= it <= 1
 // Adds a range that ends at two of the trains' ratios or a thousandth off, where a slip would show.
 pub fn narrowed(request: Request, ends: [(u8, Nudge)]) -> Request {
   ratios = model.trains(request).map(model.overall)
-  limits = ends.map(((at, nudge)) => {
+  bounds = ends.map(((at, nudge)) => {
     gears = ratios[at % ratios.size]
     max(1000 * gears.guide / gears.spool + nudge, 1000)
   })
 
-  Request { ..request, turns: (min(limits[0], limits[1]), max(limits[0], limits[1])) }
+  Request { ..request, turns: (min(bounds[0], bounds[1]), max(bounds[0], bounds[1])) }
 }
 
 pub fn expect_report_of_train(asked: Asked, stages: [Stage]) {
