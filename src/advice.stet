@@ -20,8 +20,8 @@ data Advice {
   keeps: Bool,
 }
 
-// The rule, in terms of the real passes and gaps. Evenness is in tenths of a point here. It shares
-// nothing with `advise` or `margin`, so that a slip there can't change the claims too.
+// The rule, in terms of the real passes and gaps. Evenness is in tenths of a point here. It uses
+// neither `advise` nor `margin`, so that a slip in those can't change the claims too.
 spec fn is_good_enough(design: Design, search: Search, present: Train, pick: Train?) -> Bool {
   keeps_clear(design, present.overall(), design.sweeps)
     and (if search.turns is some(turns) { turns.has(present.overall()) })

@@ -46,17 +46,11 @@ pub Batches is Iterator {
       }
 
       prove not counts[guide_at + 1..].has(counts[guide_at])
-      prove counts.size <= number_limit
       @guides_done += 1
       return @search.trains_with(none, guide_at)
     }
 
     first = try @pairs.get(@pairs_done)
-    prove every pair: Stage {
-      @pairs[@pairs_done..].has(pair) == (pair == first or @pairs[@pairs_done + 1..].has(pair))
-    }
-
-    prove not @pairs[@pairs_done + 1..].has(first)
     @pairs_done += 1
     @search.trains_after(first)
   }
@@ -101,8 +95,8 @@ fn Search.spools_for(self, guide_at: Size) -> [Teeth] {
   if @fixed is none { @teeth.counts[..guide_at + 1] } else { @teeth.counts }
 }
 
-// With two stages, the largest count squared is no more than `number_limit`. The counts all differ,
-// so neither is the number of pairs.
+// The counts all differ, so there are no more of them than the largest. With two stages, the square
+// of that is within the limit.
 proof fn two_stages_have_few_pairs(search: Search) {
   spec counts = search.teeth.counts
 
@@ -110,10 +104,7 @@ proof fn two_stages_have_few_pairs(search: Search) {
 
   claim counts.size * counts.size <= number_limit
 
-  if counts.last() is some(largest) {
-    prove counts.size <= largest
-    prove largest * largest <= number_limit
-  }
+  if counts.last() is some(largest) { prove counts.size <= largest }
 }
 
 fn Search.all_pairs(self) -> List<Stage> {

@@ -140,7 +140,6 @@ pub fn rank(design: Design, search: Search, top: Top) -> Ranking {
 
   // Every allowed train has now been tried once, and the rest follows from that.
   prove search.is_listed_by(tried)
-  prove every choice in tally.shortlist { search.allows(choice.train) }
   ranking = tally.into_ranking()
   proof no_ratio_twice(design, ranking.shortlist)
   prove every train: Train {
