@@ -51,8 +51,6 @@ The list:
 - If nothing is in range, a line says so in place of the list.
 - The ranking and the advice on `--present` compare evenness as it's printed, rounded down to 0.1%.
   So 39.1% is kept against 41.1%.
-- What happens after the chosen sweeps only breaks a tie. So for 4 sweeps, `--teeth 12-60` gives
-  21:15, which repeats exactly at sweep 5.
 
 The details:
 - A near repeat's turns are the nearest whole number, and the lower one if it's halfway between two.
