@@ -47,7 +47,9 @@ pub Batches is Iterator {
 
       prove not counts[guide_at + 1..].has(counts[guide_at])
       @guides_done += 1
-      return @search.trains_with(none, guide_at)
+      var trains = List<Train>()
+      @search.add_trains(edit trains, none, guide_at)
+      return trains
     }
 
     first = try @pairs.get(@pairs_done)
@@ -152,42 +154,43 @@ fn Search.trains_after(self, first: Stage) -> List<Train> {
     invariant trains.size <= guide_at * counts.size
 
     prove not counts[..guide_at].has(guide)
-    if guide >= first.guide { trains.append(@trains_with(first, guide_at)) }
+    if guide >= first.guide { @add_trains(edit trains, first, guide_at) }
   }
 
   proof two_stages_have_few_pairs(self)
   trains
 }
 
-// The allowed trains whose last pair has the guide count at this place, and follows `first` if
+// Adds the allowed trains whose last pair has the guide count at this place, and follows `first` if
 // that's given. Every train is made here, and a large search spends much of its time in this loop.
-fn Search.trains_with(self, first: Stage?, guide_at: Size) -> List<Train> {
+fn Search.add_trains(self, edit trains: List<Train>, first: Stage?, guide_at: Size) {
   proved require guide_at < @teeth.counts.size
   proved require if first is some(pair) {
     @stages == 2 and @can_make(pair) and pair.guide <= @teeth.counts[guide_at]
   }
 
   claim every train: Train {
-    times_in(result, train) == Int(
-      @allows(train)
-        and @first_of_two(train) == first
-        and last_pair(train).guide == @teeth.counts[guide_at]
-    )
+    times_in(trains, train)
+      == times_in(old trains, train) + Int(
+        @allows(train)
+          and @first_of_two(train) == first
+          and last_pair(train).guide == @teeth.counts[guide_at]
+      )
   }
 
-  claim result.size <= @teeth.counts.size
+  claim trains.size <= (old trains).size + @teeth.counts.size
 
   guide = @teeth.counts[guide_at]
   spools = @spools_for(guide_at)
-  var trains = List<Train>()
   for spool_at, spool in spools {
     invariant every train: Train {
-      times_in(trains, train) == Int(
-        @allows(train)
-          and @first_of_two(train) == first
-          and last_pair(train).guide == guide
-          and spools[..spool_at].has(last_pair(train).spool)
-      )
+      times_in(trains, train)
+        == times_in(old trains, train) + Int(
+          @allows(train)
+            and @first_of_two(train) == first
+            and last_pair(train).guide == guide
+            and spools[..spool_at].has(last_pair(train).spool)
+        )
     }
 
     prove not spools[..spool_at].has(spool)
@@ -198,8 +201,6 @@ fn Search.trains_with(self, first: Stage?, guide_at: Size) -> List<Train> {
     gearing = if first is some(pair) { @gearing(pair, last) } else { @gearing(last, none) }
     if @wanted(gearing) is some(train) { trains.push(train) }
   }
-
-  trains
 }
 
 // The chosen pairs, after any fixed stage.
