@@ -60,7 +60,7 @@ Run `stet build`, which writes the program to tmp/main. This example has a spool
         5      3/34     37.5%  1 x 3/34 (2.400 mm) + 3 x 5/34 (4.000 mm) + 2 x 8/34 (6.400 mm)
         6     24/34     37.5%  2 x 3/34 (2.400 mm) + 4 x 5/34 (4.000 mm) + 1 x 8/34 (6.400 mm)
 
-The list comes first. The line above it counts every train that was ranked, even those that share a
+The list comes first. The line above it counts every train that's in range, even those that share a
 ratio. In each row, **evenness** is its lowest value over the chosen sweeps, and **closest** is the
 narrowest gap within them. Accepted ratios come first, and then rejected ones by how long they last.
 Within that, higher evenness wins, then the later repeat, and then fewer turns. A ratio is shown
@@ -115,7 +115,7 @@ The last line says to change, as in `Change to 31:24.`, in these cases:
   would otherwise allow that.
 
 If there's no best choice, you still get the figures for your gears. The reasons follow if they're
-rejected or out of range, and otherwise you're told to keep them, whenever they repeat.
+rejected or out of range, and otherwise you're told to keep them, however soon they repeat.
 
 ## Options and exit codes
 Give `--width`, `--line`, and either `--teeth` or `--gears`. `--stages`, `--fixed`, `--turns` and
